@@ -1,0 +1,18 @@
+# Notes
+
+## Open questions
+- **The old C module wasn't supplied.** The one in legacy/ is written from the spec's one sentence
+  about it. If the school's own lays its strips differently, the "before" figures will differ too.
+- **What is "the smallest piece that can be held"?** It's taken to be a square: every cut has to
+  leave a part under the clamps that measures at least `--hold` both ways. The part that drops may
+  be thinner, so a sliver can be trimmed off.
+- **May a plate be turned?** It may. If a bend test needs the rolling direction, the plan doesn't
+  keep it.
+
+## Rules that must always hold
+1. Every cut goes right across a piece that's really there, and no piece is used twice.
+2. No cut is longer than the blade.
+3. Nobody is asked to cut a piece that's too small to hold.
+4. Each exercise gets exactly its plates, in the right size and thickness.
+5. No steel goes missing: plates and leftovers add up to the sheets' area.
+6. No thickness takes more sheets than the old strips did.
