@@ -1,0 +1,93 @@
+// The cuts in one sheet. A Layout starts as a whole sheet and refuses any cut that can't be made,
+// so the claims below hold no matter who proposed the cuts.
+import ./shop { Mm, Rect, Shear, Side }
+
+// What becomes of a piece. `cut` and `exercise` are positions in their lists.
+pub type Fate = leftover | divided(cut: Size) | plate(exercise: Size)
+
+pub data Piece { size: Rect, fate: Fate = :leftover }
+
+// Divides `side` of the piece at position `piece`.
+pub data Cut { piece: Size, side: Side }
+
+// Piece 0 is the sheet. Cut n makes piece 2n + 1, which drops, and piece 2n + 2, which is held.
+pub type Layout {
+  pub readonly shear: Shear,
+  pub readonly sheet: Rect,
+  pub readonly pieces: List<Piece>,
+  pub readonly cuts: List<Cut>,
+}
+  claim @pieces.size == 2 * @cuts.size + 1 and @pieces[0].size == @sheet
+
+  // Each cut is of a piece that exists by then, and that nothing else uses.
+  claim every n, cut in @cuts {
+    cut.piece <= 2 * n and @pieces[cut.piece].fate == :divided(n)
+  }
+
+  // Each cut crosses its whole piece and fits the blade.
+  claim every n, cut in @cuts {
+    is_cut_across(
+      @pieces[cut.piece].size,
+      cut.side,
+      @pieces[2 * n + 1].size,
+      @pieces[2 * n + 2].size,
+      @shear.blade,
+    )
+  }
+
+  // Each cut leaves enough under the clamps.
+  claim every n in 0..@cuts.size {
+    @pieces[2 * n + 2].size.length >= @shear.hold and @pieces[2 * n + 2].size.width >= @shear.hold
+  }
+
+  // No steel is lost or made up.
+  claim @pieces.sum(piece => final_area(piece)) == @sheet.length * @sheet.width
+
+spec fn is_cut_across(whole: Rect, side: Side, a: Rect, b: Rect, blade: Int) -> Bool {
+  match side {
+    :length => a.length + b.length == whole.length
+      and a.width == b.width == whole.width
+      and whole.width <= blade
+    :width => a.width + b.width == whole.width
+      and a.length == b.length == whole.length
+      and whole.length <= blade
+  }
+}
+
+// A piece that was divided is counted through its parts.
+spec fn final_area(piece: Piece) -> Int {
+  if piece.fate is :divided(_) { 0 } else { piece.size.length * piece.size.width }
+}
+
+pub type Refusal = no_such_piece | impossible_cut
+
+pub fn Layout.new(shear: Shear, sheet: Rect) -> Layout {
+  Layout { shear, sheet, pieces: [Piece { size: sheet }], cuts: [] }
+}
+
+fn Layout.unused_size(self, piece: Size) -> Rect {
+  some(Piece { size, fate: :leftover }) = @pieces.get(piece) else fail Refusal.no_such_piece
+  size
+}
+
+// Divides a piece's `side`, and returns the part that measures `at` and then the rest.
+pub fn Layout.cut(edit self, piece: Size, side: Side, at: Mm) -> (Size, Size) {
+  whole = @unused_size(piece)
+  if not @shear.can_cut(whole, side, at) { fail Refusal.impossible_cut }
+  part = whole.resized(side, at)
+  rest = whole.resized(side, whole.along(side) - at)
+
+  // The measured part goes against the back gauge and drops, unless the rest is too small to hold.
+  holds_rest = @shear.can_hold(rest)
+  dropped = @pieces.size
+  @pieces[piece].fate = :divided(@cuts.size)
+  @pieces.push(Piece { size: if holds_rest { part } else { rest } })
+  @pieces.push(Piece { size: if holds_rest { rest } else { part } })
+  @cuts.push(Cut { piece, side })
+  if holds_rest { (dropped, dropped + 1) } else { (dropped + 1, dropped) }
+}
+
+pub fn Layout.keep_as_plate(edit self, piece: Size, exercise: Size) {
+  size = @unused_size(piece)
+  @pieces[piece] = Piece { size, fate: :plate(exercise) }
+}

@@ -1,0 +1,46 @@
+// Sizes of steel, and what the shear can do to them.
+
+// A length in millimeters. The limit is that of the old module's C ints.
+pub type Mm = Int where 1 <= it <= 2_147_483_647
+
+pub type Side = length | width
+
+pub table Side.other(self) -> Side {
+  :length => :width
+  :width  => :length
+}
+
+pub data Rect { length: Mm, width: Mm }
+
+Rect is Shown {
+  fn text(self) -> Text { "{@length} x {@width}" }
+}
+
+pub fn Rect.area(self) -> Int { @length * @width }
+
+pub fn Rect.turned(self) -> Rect { Rect { length: @width, width: @length } }
+
+pub fn Rect.along(self, side: Side) -> Mm {
+  match side {
+    :length => @length
+    :width => @width
+  }
+}
+
+pub fn Rect.resized(self, side: Side, to: Mm) -> Rect {
+  match side {
+    :length => Rect { ..self, length: to }
+    :width => Rect { ..self, width: to }
+  }
+}
+
+// `hold` is the side of the smallest square that the clamps can hold.
+pub data Shear { blade: Mm, hold: Mm }
+
+pub fn Shear.can_hold(self, part: Rect) -> Bool { min(part.length, part.width) >= @hold }
+
+// Whether one cut can divide the piece's `side` at `at`. The cut is as long as the other side.
+pub fn Shear.can_cut(self, piece: Rect, side: Side, at: Mm) -> Bool {
+  rest = piece.along(side) - at
+  rest > 0 and @hold <= piece.along(side.other()) <= @blade and max(at, rest) >= @hold
+}
