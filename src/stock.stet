@@ -1,0 +1,36 @@
+// The sizes of sheet that the school buys.
+import ./shop { Mm, Rect }
+import ./week { Thickness }
+
+// A size of sheet, written as 2000x1000, or as 2000x1000x6 if it's only for one thickness.
+pub data SheetSize { size: Rect, thickness: Thickness? }
+
+SheetSize is Shown {
+  fn text(self) -> Text {
+    size = "{@size.length}x{@size.width}"
+    if @thickness is some(thickness) { "{size}x{thickness}" } else { size }
+  }
+}
+
+SheetSize is FromText {
+  misfit = "must be LENGTHxWIDTH or LENGTHxWIDTHxTHICKNESS, in mm"
+
+  fn read(text: Str) -> SheetSize? {
+    (length, some(rest)) = text.cut('x') else return none
+    (width, thickness) = rest.cut('x')
+    size = Rect { length: try Mm.of(try length.to_int()), width: try Mm.of(try width.to_int()) }
+    some(digits) = thickness else return SheetSize { size, thickness: none }
+    SheetSize { size, thickness: try Thickness.of(try week.Hundredths.read(digits)) }
+  }
+}
+
+pub type Stock = List<SheetSize>
+  where it.size > 0, "is needed",
+    Set.of(it.map(sheet => sheet.thickness)).size == it.size, "gives two sizes for one thickness"
+
+// Returns the sheet for a thickness, with its longer side as its length.
+pub fn sheet_for(stock: Stock, thickness: Thickness) -> Rect? {
+  sheet = try (stock.first_where(sheet => sheet.thickness == thickness)
+    else stock.first_where(sheet => sheet.thickness is none))
+  if sheet.size.length >= sheet.size.width { sheet.size } else { sheet.size.turned() }
+}

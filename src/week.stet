@@ -1,0 +1,47 @@
+// The week's exercises, as the teachers list them in a spreadsheet.
+import csv
+import ./shop { Mm, Rect }
+
+// As with lengths, the limit is that of the old module's C ints.
+pub type Count = Int where 1 <= it <= 2_147_483_647
+
+pub type Hundredths = Decimal(2)
+
+// In millimeters.
+pub type Thickness = Hundredths where it > 0, "must be more than 0"
+
+pub fn thickness_text(thickness: Thickness) -> Text {
+  "{thickness.text().without_trailing_zeros()} mm"
+}
+
+pub data Exercise { name: Text, plates: Count, size: Rect, thickness: Thickness }
+
+type Name = Text where not it.is_blank(), "can't be blank"
+type CountOrZero = Int where 0 <= it <= 2_147_483_647
+
+data Row { exercise: Name, plates: CountOrZero, length: Mm, width: Mm, thickness: Thickness }
+Row is csv.Csv
+
+pub type NoHeader {}
+
+NoHeader is Shown {
+  fn text(self) -> Text { "the file is empty" }
+}
+
+// Returns the exercises that need any plates.
+pub fn read(text: Str) -> List<Exercise> {
+  var reader = csv.named_reader(text, ',')
+  if reader.names.is_empty() { fail NoHeader {} }
+  reader.rename_columns(name => name.trim().lower_ascii())
+
+  var exercises = List<Exercise>()
+  while reader.next() {
+    if reader.row.all(cell => cell.is_blank()) { continue }
+    row = reader.decode<Row>(csv.RecordOptions { trim_cells: true })
+    plates = Count.of(row.plates) else continue
+    size = Rect { length: row.length, width: row.width }
+    exercises.push(Exercise { name: row.exercise, plates, size, thickness: row.thickness })
+  }
+
+  exercises
+}

@@ -1,0 +1,39 @@
+const header = "exercise,plates,length,width,thickness\n"
+
+fn problem(text: Str) -> Text {
+  _ = read(text) catch e { return "{e}" }
+  "none"
+}
+
+test "columns are found by name, as a spreadsheet saves them" {
+  text =
+    "\u{feff}Thickness, Width ,Length,Room,Plates,Exercise\r\n1.5, 50,150,B2,24,\"Lap, flat\"\r\n"
+  size = Rect { length: 150, width: 50 }
+  expect read(text) == [Exercise { name: "Lap, flat", plates: 24, size, thickness: 1.5 }]
+}
+
+test "empty rows, and exercises that need no plates, are left out" {
+  expect read(header + "\n,,,,\nButt,0,150,50,6\n").is_empty()
+}
+
+test "a bad cell is refused, with its line and column" {
+  (row, column) = each(
+    (" ,1,150,50,6", "exercise"),
+    ("Butt,-1,150,50,6", "plates"),
+    ("Butt,,150,50,6", "plates"),
+    ("Butt,2147483648,150,50,6", "plates"),
+    ("Butt,1,0,50,6", "length"),
+    ("Butt,1,150,50.5,6", "width"),
+    ("Butt,1,150,50,0", "thickness"),
+    ("Butt,1,150,50,3.175", "thickness"),
+  )
+  message = problem(header + "Lap,1,100,40,3\n" + row)
+  expect message.contains("line 3") and message.contains(column)
+}
+
+test "a file without the columns is refused" {
+  expect read("") fails NoHeader {}
+  expect problem("exercise,plates,length,width\nButt,1,150,50\n").contains("thickness")
+}
+
+expect thickness_text(10) == "10 mm" and thickness_text(1.5) == "1.5 mm"
