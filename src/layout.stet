@@ -91,3 +91,21 @@ pub fn Layout.keep_as_plate(edit self, piece: Size, exercise: Size) {
   size = @unused_size(piece)
   @pieces[piece] = Piece { size, fate: :plate(exercise) }
 }
+
+// Returns the area of the plates, and then that of the leftovers.
+pub fn Layout.areas(self) -> (Int, Int) {
+  claim result.0 + result.1 == @sheet.length * @sheet.width
+
+  var plates = 0, leftovers = 0
+  for at, piece in @pieces {
+    invariant plates + leftovers == @pieces[..at].sum(done => final_area(done))
+
+    match piece.fate {
+      :plate(_) => plates += piece.size.area()
+      :leftover => leftovers += piece.size.area()
+      :divided(_) => {}
+    }
+  }
+
+  (plates, leftovers)
+}
