@@ -16,3 +16,9 @@
 4. Each exercise gets exactly its plates, in the right size and thickness.
 5. No steel goes missing: plates and leftovers add up to the sheets' area.
 6. No thickness takes more sheets than the old strips did.
+
+## Other rules
+- The old layout cuts its strips across the sheet's shorter side, deepest first. Each exercise's
+  plates are turned whichever way takes less of the sheet's length.
+- A plate is refused if such a strip can't give it. No other cuts could either, except on a bar
+  that's narrower than twice the hold.

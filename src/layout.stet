@@ -87,6 +87,13 @@ pub fn Layout.cut(edit self, piece: Size, side: Side, at: Mm) -> (Size, Size) {
   if holds_rest { (dropped, dropped + 1) } else { (dropped + 1, dropped) }
 }
 
+// Like `cut`, but a piece that already measures `at` is taken whole, and leaves no rest.
+pub fn Layout.take_part(edit self, piece: Size, side: Side, at: Mm) -> (Size, Size?) {
+  if @unused_size(piece).along(side) == at { return (piece, none) }
+  (part, rest) = @cut(piece, side, at)
+  (part, rest)
+}
+
 pub fn Layout.keep_as_plate(edit self, piece: Size, exercise: Size) {
   size = @unused_size(piece)
   @pieces[piece] = Piece { size, fate: :plate(exercise) }
