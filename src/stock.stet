@@ -5,14 +5,14 @@ import ./week { Thickness }
 // A size of sheet, written as 2000x1000, or as 2000x1000x6 if it's only for one thickness.
 pub data SheetSize { size: Rect, thickness: Thickness? }
 
-SheetSize is Shown {
+pub SheetSize is Shown {
   fn text(self) -> Text {
     size = "{@size.length}x{@size.width}"
     if @thickness is some(thickness) { "{size}x{thickness}" } else { size }
   }
 }
 
-SheetSize is FromText {
+pub SheetSize is FromText {
   misfit = "must be LENGTHxWIDTH or LENGTHxWIDTHxTHICKNESS, in mm"
 
   fn read(text: Str) -> SheetSize? {
