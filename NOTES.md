@@ -22,3 +22,4 @@
   plates are turned whichever way takes less of the sheet's length.
 - A plate is refused if such a strip can't give it. No other cuts could either, except on a bar
   that's narrower than twice the hold.
+- Where the search and the old strips take as many sheets, the search's cuts are printed.

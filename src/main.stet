@@ -61,12 +61,12 @@ fn explain(problem: Problem, shear: Shear) -> Failure {
 fn run(options: Options) {
   shear = Shear { blade: options.blade, hold: options.hold }
   exercises = read_week(options.file)
-  plans = planner.plan_week(exercises, options.sheets, shear) catch problem {
+  comparisons = planner.plan_week(exercises, options.sheets, shear) catch problem {
     fail explain(problem, shear)
   }
 
   io.with_stdout(print => {
-    for plan in plans { print(cut_list.text(plan)) }
+    for plans in comparisons { print(cut_list.text(plans.now)) }
   }) catch e {
     fail Failure { cause: :output_lost, message: "the output is incomplete: {e}" }
   }

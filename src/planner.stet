@@ -2,11 +2,25 @@
 import ./batch { WronglyGathered }
 import ./layout { Refusal }
 import ./legacy { Unfit }
+import ./nested
 import ./plan { Job, Plan, WrongPlan }
 import ./shop { Rect, Shear }
 import ./stock { Stock }
 import ./uniform
 import ./week { Exercise, Thickness }
+
+// One thickness's plan, beside the old module's.
+pub type Comparison { pub readonly before: Plan, pub readonly now: Plan }
+  claim @now.job == @before.job
+  claim @now.runs.sum(run => Int(run.copies)) <= @before.runs.sum(run => Int(run.copies))
+
+// The search isn't exhaustive, so the old strips are kept if they take fewer sheets.
+fn compare(take before: Plan, take proposed: Plan) -> Comparison {
+  proved require proposed.job == before.job
+
+  now = if proposed.sheet_count() <= before.sheet_count() { proposed } else { before }
+  Comparison { before, now }
+}
 
 pub type Problem = no_sheet(Thickness) | unfit(Exercise, sheet: Rect) | old_module_is_wrong
 
@@ -22,14 +36,24 @@ fn old_plan(job: Job) -> Plan {
   }
 }
 
-pub fn plan_week(exercises: [Exercise], sheets: Stock, shear: Shear) -> List<Plan> {
+pub fn plan_week(exercises: [Exercise], sheets: Stock, shear: Shear) -> List<Comparison> {
+  // The plans are for exactly these exercises and this shear.
+  claim if succeeds {
+    batch.is_gathered(exercises, result.map(plans => plans.now.job.batch))
+  }
+
+  claim if succeeds {
+    every plans in result { plans.now.job.shear == shear }
+  }
+
   batches = batch.gather(exercises) catch WronglyGathered(_) { fail Problem.old_module_is_wrong }
-  var plans = List<Plan>()
+  var comparisons = List<Comparison>()
   for gathered in batches {
     sheet =
       stock.sheet_for(sheets, gathered.thickness) else fail Problem.no_sheet(gathered.thickness)
-    plans.push(old_plan(Job { batch: gathered, sheet, shear }))
+    before = old_plan(Job { batch: gathered, sheet, shear })
+    comparisons.push(compare(before, nested.lay_out(before)))
   }
 
-  plans
+  comparisons
 }

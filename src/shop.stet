@@ -44,3 +44,13 @@ pub fn Shear.can_cut(self, piece: Rect, side: Side, at: Mm) -> Bool {
   rest = piece.along(side) - at
   rest > 0 and @hold <= piece.along(side.other()) <= @blade and max(at, rest) >= @hold
 }
+
+// How many parts that measure `step` can be taken off the piece's `side`, one after another.
+pub fn Shear.parts(self, piece: Rect, side: Side, step: Mm) -> Int {
+  extent = piece.along(side)
+  if step == extent { return 1 }
+  if not @can_cut(piece, side, step) { return 0 }
+
+  // A part that's too small to hold only comes off while there's enough left for the clamps.
+  if step >= @hold { extent / step } else { (extent - @hold) / step }
+}

@@ -1,0 +1,121 @@
+// One sheet's layout while the search works on it. A Draft tracks only the free pieces, so that
+// it's cheap to make thousands. The one that's chosen is then replayed as a Layout.
+import ./layout { Layout }
+import ./plan { Job }
+import ./shop { Mm, Rect, Side }
+import ./strip { Strip }
+import ./week { Count }
+
+// What to do with the next free piece. The parts that it leaves are filled in the same way, which
+// is how cuts come to be nested.
+pub type Move = strip(Side, Strip) | leave
+
+// How many plates an exercise still wants, and what one is worth to the search.
+pub data Demand { size: Rect, wanted: Int, price: F64 }
+
+pub type Draft {
+  job: read Job,
+  pub readonly demands: List<Demand>,
+  free: List<Rect>,  // The last is filled next.
+  pub readonly moves: List<Move> = [],
+}
+
+// The share of a strip's end that other plates are expected to fill.
+const end_credit = 0.7
+
+pub fn Draft.new(job: Job, demands: [Demand]) -> Draft {
+  Draft { job, demands: copy demands, free: [job.sheet] }
+}
+
+// Adds what's left of a piece when `used` is taken off its `side`, if anything is.
+fn Draft.add_rest(edit self, piece: Rect, side: Side, used: Int) {
+  if used < piece.along(side) { @free.push(piece.resized(side, piece.along(side) - used)) }
+}
+
+fn Draft.apply(edit self, move: Move) {
+  piece = @free.pop() else panic("a move is made for a free piece")
+  match move {
+    :strip(side, strip) => {
+      @add_rest(piece, side, strip.depth)
+      @add_rest(piece.resized(side, strip.depth), side.other(), strip.plates * strip.pitch)
+      @demands[strip.exercise].wanted -= strip.plates
+    }
+    :leave => {}
+  }
+
+  @moves.push(move)
+}
+
+// Returns the fullest strip of an exercise's plates that can be cut off the piece's `side`.
+fn Draft.strip_of(self, exercise: Size, plate: Rect, piece: Rect, side: Side) -> Strip? {
+  depth = plate.along(side)
+  pitch = plate.along(side.other())
+  if depth > piece.along(side) or pitch > piece.along(side.other()) { return none }
+  if depth < piece.along(side) and not @job.shear.can_cut(piece, side, depth) { return none }
+
+  room = @job.shear.parts(piece.resized(side, depth), side.other(), pitch)
+  Strip { exercise, depth, pitch, plates: try Count.of(min(room, @demands[exercise].wanted)) }
+}
+
+// Estimates what a strip yields for the steel that it takes. A part that's narrower than
+// `narrowest` is scrap, and is charged to the strip that leaves it.
+fn Draft.rate(self, strip: Strip, piece: Rect, side: Side, narrowest: Int) -> F64 {
+  run = piece.along(side.other())
+  end = run - strip.plates * strip.pitch
+  worth = F64(strip.plates) * @demands[strip.exercise].price
+    + if end >= narrowest { end_credit * F64(end * strip.depth) } else { 0.0 }
+  taken = if piece.along(side) - strip.depth < narrowest { piece.along(side) } else { strip.depth }
+  worth / F64(taken * run)
+}
+
+fn Draft.best_move(self, piece: Rect, narrowest: Int) -> Move {
+  var best = Move.leave, best_rate = 0.0
+  if min(piece.length, piece.width) < narrowest { return best }
+
+  for exercise, demand in @demands {
+    if demand.wanted == 0 { continue }
+    for plate in [demand.size, demand.size.turned()] {
+      for side in Side.all {
+        strip = @strip_of(exercise, plate, piece, side) else continue
+        rate = @rate(strip, piece, side, narrowest)
+        if rate > best_rate {
+          best = :strip(side, strip)
+          best_rate = rate
+        }
+      }
+    }
+  }
+
+  best
+}
+
+// Fills every free piece with the strips that look best.
+pub fn Draft.finish(edit self) {
+  var narrowest = Int.max_value()
+  for demand in @demands {
+    if demand.wanted > 0 {
+      narrowest = min(narrowest, min(demand.size.length, demand.size.width))
+    }
+  }
+
+  while @free.last() is some(piece) { @apply(@best_move(piece, narrowest)) }
+}
+
+// Fails only if the search has proposed a cut that can't be made.
+pub fn Draft.layout(self) -> Layout {
+  var sheet = Layout.new(@job.shear, @job.sheet), free: List<Size> = [0]
+  for move in @moves {
+    piece = free.pop() else panic("a move is made for a free piece")
+    match move {
+      :strip(side, strip) => {
+        (end, rest) = strip.cut_from(edit sheet, piece, side)
+        for part in [rest, end] {
+          if part is some(made) { free.push(made) }
+        }
+      }
+      :leave => {}
+    }
+  }
+
+  sheet
+}
