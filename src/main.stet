@@ -1,6 +1,7 @@
 // plates --blade MM --hold MM --sheet SIZE... [FILE]
 //
-// Reads the week's exercises, and prints the cuts that make their plates.
+// Reads the week's exercises, and prints the cuts that make their plates, and compares the sheets
+// that they take with the old module's.
 import cli
 import io
 import system
@@ -8,6 +9,7 @@ import ./cut_list
 import ./planner { Problem }
 import ./shop { Mm, Shear }
 import ./stock { Stock }
+import ./summary
 import ./week { Exercise, thickness_text }
 
 // Plans the cuts that turn steel sheets into practice plates. Sizes are in mm.
@@ -67,6 +69,7 @@ fn run(options: Options) {
 
   io.with_stdout(print => {
     for plans in comparisons { print(cut_list.text(plans.now)) }
+    print(summary.text(comparisons))
   }) catch e {
     fail Failure { cause: :output_lost, message: "the output is incomplete: {e}" }
   }

@@ -28,6 +28,31 @@ test "the cuts are numbered, and sheets that are cut alike are listed once" with
       Cut  Piece            Gauge  Across  Drops                  Held
         1  sheet 220 x 150    100     150  1a 100 x 150 for Butt  1b 120 x 150 leftover
 
+      Sheets used, before (uniform strips) and now
+      Thickness  Sheet      Before  Now  Saved  Plates mm2  Leftovers mm2  Sheets mm2
+      1.5 mm     220 x 150       1    1      0      33,000              0      33,000
+      6 mm       220 x 150       3    3      0      75,000         24,000      99,000
+      Total                      4    4      0     108,000         24,000     132,000
+
+      """
+  })
+}
+
+test "the summary shows the sheets that nesting saves" with scenarios {
+  with_tool(() => {
+    week = header + "Bench,2,900,700,6\nButt,48,150,100,6\n"
+    expect run_command("{shear_options} --sheet 2000x1000", input: week).stdout.ends_with(
+      "Total                        2    1      1   1,980,000         20,000   2,000,000\n"
+    )
+  })
+}
+
+test "a week with no plates takes no sheets" with scenarios {
+  with_tool(() => {
+    expect run_command("{shear_options} --sheet 2000x1000", input: header).stdout == """
+      Sheets used, before (uniform strips) and now
+      Thickness  Sheet  Before  Now  Saved  Plates mm2  Leftovers mm2  Sheets mm2
+      Total                  0    0      0           0              0           0
 
       """
   })

@@ -1,0 +1,34 @@
+// The closing table, which compares the sheets consumed and accounts for their area.
+import unicode
+import ./planner { Comparison }
+import ./week { thickness_text }
+
+fn figures(plans: Comparison) -> List<i128> {
+  before = plans.before.sheet_count()
+  now = plans.now.sheet_count()
+  areas = plans.now.areas()
+  [before, now, before - now, areas.plates, areas.leftovers, areas.sheets]
+}
+
+fn row(thickness: Str, sheet: Str, numbers: [i128]) -> List<Text> {
+  var cells: List<Text> = [thickness, sheet]
+  for number in numbers { cells.push("{number}".with_commas()) }
+  cells
+}
+
+const headings: List<Text> = ["Before", "Now", "Saved", "Plates mm2", "Leftovers mm2", "Sheets mm2"]
+
+pub fn text(comparisons: [Comparison]) -> Text {
+  var rows: List<List<Text>> = [["Thickness", "Sheet"] + headings]
+  var totals = List.filled(headings.size, i128(0))
+  for plans in comparisons {
+    job = plans.now.job
+    numbers = figures(plans)
+    rows.push(row(thickness_text(job.batch.thickness), "{job.sheet}", numbers))
+    for column, number in numbers { totals[column] += number }
+  }
+
+  rows.push(row("Total", "", totals))
+  "Sheets used, before (uniform strips) and now\n"
+    + unicode.format_table(rows, [:left, :left, :right, :right, :right, :right, :right, :right])
+}
