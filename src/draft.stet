@@ -1,5 +1,6 @@
 // One sheet's layout while the search works on it. A Draft tracks only the free pieces, so that
 // it's cheap to make thousands. The one that's chosen is then replayed as a Layout.
+import random
 import ./layout { Layout }
 import ./plan { Job }
 import ./shop { Mm, Rect, Side }
@@ -8,9 +9,10 @@ import ./week { Count }
 
 // What to do with the next free piece. The parts that it leaves are filled in the same way, which
 // is how cuts come to be nested.
-pub type Move = strip(Side, Strip) | leave
+pub type Move = strip(Side, Strip) | divide(Side, Mm) | leave
 
-// How many plates an exercise still wants, and what one is worth to the search.
+// How many plates an exercise still wants, and what one is worth to the search. Prices are
+// whole numbers, so that the same plates add up to the same worth in any order.
 pub data Demand { size: Rect, wanted: Int, price: F64 }
 
 pub type Draft {
@@ -18,12 +20,14 @@ pub type Draft {
   pub readonly demands: List<Demand>,
   free: List<Rect>,  // The last is filled next.
   pub readonly moves: List<Move> = [],
+  worth: F64 = 0.0,
+  pub readonly largest_leftover: Int = 0,
 }
 
 // The share of a strip's end that other plates are expected to fill.
 const end_credit = 0.7
 
-pub fn Draft.new(job: Job, demands: [Demand]) -> Draft {
+fn Draft.new(job: Job, demands: [Demand]) -> Draft {
   Draft { job, demands: copy demands, free: [job.sheet] }
 }
 
@@ -39,8 +43,13 @@ fn Draft.apply(edit self, move: Move) {
       @add_rest(piece, side, strip.depth)
       @add_rest(piece.resized(side, strip.depth), side.other(), strip.plates * strip.pitch)
       @demands[strip.exercise].wanted -= strip.plates
+      @worth += F64(strip.plates) * @demands[strip.exercise].price
     }
-    :leave => {}
+    :divide(side, at) => {
+      @add_rest(piece, side, at)
+      @free.push(piece.resized(side, at))
+    }
+    :leave => @largest_leftover = max(@largest_leftover, piece.area())
   }
 
   @moves.push(move)
@@ -62,10 +71,10 @@ fn Draft.strip_of(self, exercise: Size, plate: Rect, piece: Rect, side: Side) ->
 fn Draft.rate(self, strip: Strip, piece: Rect, side: Side, narrowest: Int) -> F64 {
   run = piece.along(side.other())
   end = run - strip.plates * strip.pitch
-  worth = F64(strip.plates) * @demands[strip.exercise].price
+  expected = F64(strip.plates) * @demands[strip.exercise].price
     + if end >= narrowest { end_credit * F64(end * strip.depth) } else { 0.0 }
   taken = if piece.along(side) - strip.depth < narrowest { piece.along(side) } else { strip.depth }
-  worth / F64(taken * run)
+  expected / F64(taken * run)
 }
 
 fn Draft.best_move(self, piece: Rect, narrowest: Int) -> Move {
@@ -90,7 +99,7 @@ fn Draft.best_move(self, piece: Rect, narrowest: Int) -> Move {
 }
 
 // Fills every free piece with the strips that look best.
-pub fn Draft.finish(edit self) {
+fn Draft.finish(edit self) {
   var narrowest = Int.max_value()
   for demand in @demands {
     if demand.wanted > 0 {
@@ -99,6 +108,48 @@ pub fn Draft.finish(edit self) {
   }
 
   while @free.last() is some(piece) { @apply(@best_move(piece, narrowest)) }
+}
+
+// Returns a strip of any plate, or a division at a whole number of plates, if it can be cut.
+fn Draft.random_move(self, edit rng: random.Rng) -> Move? {
+  piece = try @free.last()
+  exercise = rng.below(@demands.size)
+  demand = @demands[exercise]
+  if demand.wanted == 0 { return none }
+
+  plate = if rng.below(2) == 0 { demand.size } else { demand.size.turned() }
+  side = Side.all[rng.below(2)]
+  if rng.below(2) == 0 {
+    return :strip(side, try @strip_of(exercise, plate, piece, side))
+  }
+
+  room = try Count.of(piece.along(side) / plate.along(side))
+  at = plate.along(side) * (1 + rng.below(room))
+  if @job.shear.can_cut(piece, side, at) { :divide(side, at) } else { none }
+}
+
+// A large leftover is worth keeping for another week, and fewer moves mean fewer cuts.
+fn Draft.merit(self) -> (F64, Int, Int) { (@worth, @largest_leftover, -@moves.size) }
+
+// Fills a sheet, and then tries to do better: each try keeps the best draft's first moves, makes
+// one at random, and finishes from there. The tries move from the first cut to the last.
+pub fn fill(job: Job, demands: [Demand], tries: Size, edit rng: random.Rng) -> Draft {
+  var kept = Draft.new(job, demands)
+  var best = copy kept
+  best.finish()
+  for tried in 0..tries {
+    while kept.moves.size < best.moves.size * tried / tries {
+      kept.apply(best.moves[kept.moves.size])
+    }
+
+    move = kept.random_move(edit rng) else continue
+    var trial = copy kept
+    trial.apply(move)
+    trial.finish()
+    if trial.merit() > best.merit() { best = trial }
+  }
+
+  best
 }
 
 // Fails only if the search has proposed a cut that can't be made.
@@ -112,6 +163,10 @@ pub fn Draft.layout(self) -> Layout {
         for part in [rest, end] {
           if part is some(made) { free.push(made) }
         }
+      }
+      :divide(side, at) => {
+        (part, rest) = sheet.cut(piece, side, at)
+        free.extend([rest, part])
       }
       :leave => {}
     }

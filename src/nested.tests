@@ -1,11 +1,12 @@
+import ./layout { Piece }
 import ./samples { SmallJob, job_of }
 import ./shop { Rect, Shear }
 import ./uniform
 
 // Returns the sheets that the old strips take, and then those that the search does.
-fn sheet_counts(job: Job) -> (Int, Int) {
+fn sheet_counts(job: Job, effort: Size = 1_000_000) -> (Int, Int) {
   before = uniform.lay_out(job)
-  (before.sheet_count(), lay_out(before).sheet_count())
+  (before.sheet_count(), lay_out(before, effort).sheet_count())
 }
 
 test "small plates go in the ends of other plates' strips" {
@@ -14,6 +15,18 @@ test "small plates go in the ends of other plates' strips" {
 
 test "plates are turned to fill the end of a sheet" {
   expect sheet_counts(job_of([(33, 300, 200)])) == (2, 1)
+}
+
+test "trying other cuts saves a sheet that the greedy ones don't" {
+  job = job_of([(4, 600, 100), (28, 500, 200), (19, 300, 150)])
+  expect sheet_counts(job, effort: 0) == (3, 3)
+  expect sheet_counts(job) == (3, 2)
+}
+
+test "a few plates leave the rest of the sheet in one large piece" {
+  plan = lay_out(uniform.lay_out(job_of([(10, 200, 100), (4, 250, 100)])), effort: 1_000_000)
+  expect plan.runs[0].layout.pieces.filter(piece => piece.fate is :leftover)
+    == [Piece { size: Rect { length: 1700, width: 1000 } }]
 }
 
 test "the largest numbers don't overflow" {
@@ -28,7 +41,7 @@ test "the largest numbers don't overflow" {
 
 test "the search keeps the rules for any job that the old module can cut" (small: SmallJob) {
   job = samples.without_unfit(small.job())
-  plan = lay_out(uniform.lay_out(job))
+  plan = lay_out(uniform.lay_out(job), effort: 20_000)
   expect plan.areas().plates
     == job.batch.exercises.sum(exercise => exercise.plates * exercise.size.area())
 }
