@@ -2,31 +2,36 @@
 import random
 import ./draft { Demand, Draft }
 import ./plan { Job, Plan, Run }
+import ./shop { Rect }
 import ./week { Count }
 
 // About how many times the search may weigh an exercise against a piece, for one thickness. It's
 // a count and not a time, so that the same week always gives the same cuts.
 const full_effort = 100_000_000
+
+// A small job stops here, before it has used that effort. Tries are for each sheet in each round.
+const max_rounds = 40
 const max_tries = 2000
 
-type Sheets { draft: Draft, copies: Count }
+// A price moves at most this share of the way to the steel that its plate took. That's capped as a
+// multiple of its area, or a nearly empty last sheet would outweigh all the others.
+const max_price_step = 0.2
+const max_markup = 1.5
 
-// Takes a draft's plates off the demands as many times as they allow, and returns that number.
-fn repeat(sheet: Draft, edit demands: [Demand]) -> Count {
-  var copies: Int? = none
+// `made` has each exercise that's on one of these sheets, and its number of plates there.
+type Sheets { draft: Draft, made: List<(Size, Count)>, copies: Count }
+
+// Repeats a draft as often as the demands allow, and takes its plates off them.
+fn repeat(take sheet: Draft, edit demands: [Demand]) -> Sheets {
+  var made = List<(Size, Count)>()
   for n, demand in demands {
-    made = demand.wanted - sheet.demands[n].wanted
-    if made > 0 {
-      copies = min(copies else demand.wanted, demand.wanted / made)
-    }
+    if Count.of(demand.wanted - sheet.demands[n].wanted) is some(plates) { made.push((n, plates)) }
   }
 
-  times = copies else panic("a plate that fits the old strips fits an empty sheet")
-  for n, edit demand in demands {
-    demand.wanted -= times * (demand.wanted - sheet.demands[n].wanted)
-  }
-
-  times
+  copies = made.map(((n, plates)) => demands[n].wanted / plates).min()
+    else panic("a plate that fits the old strips fits an empty sheet")
+  for (n, plates) in made { demands[n].wanted -= copies * plates }
+  Sheets { draft: sheet, made, copies }
 }
 
 fn fill_sheets(
@@ -38,8 +43,7 @@ fn fill_sheets(
   var filled = List<Sheets>()
   while demands.any(demand => demand.wanted > 0) {
     sheet = draft.fill(job, demands, tries, edit rng)
-    copies = repeat(sheet, edit demands)
-    filled.push(Sheets { draft: sheet, copies })
+    filled.push(repeat(sheet, edit demands))
   }
 
   filled
@@ -61,16 +65,38 @@ fn merit(filled: [Sheets]) -> (Int, Int) {
   (-filled.sum(sheets => Int(sheets.copies)), largest_leftover)
 }
 
-fn search(job: Job, effort: Size) -> List<Sheets> {
-  var rng = random.new(1)
-  demands = first_demands(job)
-  greedy = fill_sheets(job, demands, 0, edit rng)
+// Raises the price of plates that ended up on wasteful sheets, so that the next round places them
+// sooner, while there are still others to pack around them.
+fn reprice(edit demands: [Demand], filled: [Sheets], sheet: Rect, edit rng: random.Rng) {
+  var steel = List.filled(demands.size, 0.0)
+  for sheets in filled {
+    used = sheets.made.sum(((n, plates)) => plates * demands[n].size.area())
+    cost = min(F64(sheet.area()) / F64(used), max_markup)
+    for (n, plates) in sheets.made { steel[n] += cost * F64(plates * sheets.copies) }
+  }
 
-  // One more try on every sheet takes about as much work as the greedy plan did.
-  work = demands.size * greedy.sum(sheets => sheets.draft.moves.size)
-  if work == 0 { return greedy }
-  filled = fill_sheets(job, demands, min(effort / work, max_tries), edit rng)
-  if merit(filled) > merit(greedy) { filled } else { greedy }
+  for n, edit demand in demands {
+    fair = F64(demand.size.area()) * steel[n] / F64(demand.wanted)
+    weight = max_price_step * rng.float()
+    demand.price = ((1.0 - weight) * demand.price + weight * fair).ceil()
+  }
+}
+
+fn search(job: Job, effort: Size) -> List<Sheets> {
+  var rng = random.new(1), demands = first_demands(job)
+  var best = fill_sheets(job, demands, 0, edit rng)
+  if best.is_empty() { return best }
+
+  // One try on every sheet takes about as much work as that greedy plan did.
+  all_tries = effort / (demands.size * best.sum(sheets => sheets.draft.moves.size))
+  rounds = min(all_tries, max_rounds)
+  for _ in 0..rounds {
+    filled = fill_sheets(job, demands, min(all_tries / rounds, max_tries), edit rng)
+    reprice(edit demands, filled, job.sheet, edit rng)
+    if merit(filled) > merit(best) { best = filled }
+  }
+
+  best
 }
 
 // Takes the old plan, and not just its job, as evidence that every plate can be cut.

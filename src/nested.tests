@@ -23,6 +23,13 @@ test "trying other cuts saves a sheet that the greedy ones don't" {
   expect sheet_counts(job) == (3, 2)
 }
 
+test "repricing keeps awkward plates from being left until last" {
+  expect sheet_counts(job_of([(11, 200, 400), (9, 150, 100), (30, 750, 350)]), full_effort)
+    == (7, 6)
+  expect sheet_counts(job_of([(12, 500, 200), (23, 400, 300), (24, 350, 350)]), full_effort)
+    == (5, 4)
+}
+
 test "a few plates leave the rest of the sheet in one large piece" {
   plan = lay_out(uniform.lay_out(job_of([(10, 200, 100), (4, 250, 100)])), effort: 1_000_000)
   expect plan.runs[0].layout.pieces.filter(piece => piece.fate is :leftover)
