@@ -1,5 +1,5 @@
 // Plans a whole week, one thickness at a time.
-import ./batch { WronglyGathered }
+import ./batch { Batch, WronglyGathered }
 import ./layout { Refusal }
 import ./legacy { Unfit }
 import ./nested
@@ -25,6 +25,8 @@ fn compare(take before: Plan, take proposed: Plan) -> Comparison {
 pub type Problem = no_sheet(Thickness) | unfit(Exercise, sheet: Rect) | old_module_is_wrong
 
 fn old_plan(job: Job) -> Plan {
+  claim if succeeds { result.job == job }
+
   uniform.lay_out(job) catch e {
     fail match e {
       Unfit(unfit) => Problem.unfit(
@@ -34,6 +36,17 @@ fn old_plan(job: Job) -> Plan {
       Refusal(_) | WrongPlan(_) => Problem.old_module_is_wrong
     }
   }
+}
+
+fn plan_batch(gathered: Batch, sheets: Stock, shear: Shear) -> Comparison {
+  claim if succeeds {
+    result.now.job.batch == gathered and result.now.job.shear == shear
+  }
+
+  thickness = gathered.thickness
+  sheet = stock.sheet_for(sheets, thickness) else fail Problem.no_sheet(thickness)
+  before = old_plan(Job { batch: gathered, sheet, shear })
+  compare(before, nested.lay_out(before))
 }
 
 pub fn plan_week(exercises: [Exercise], sheets: Stock, shear: Shear) -> List<Comparison> {
@@ -48,11 +61,11 @@ pub fn plan_week(exercises: [Exercise], sheets: Stock, shear: Shear) -> List<Com
 
   batches = batch.gather(exercises) catch WronglyGathered(_) { fail Problem.old_module_is_wrong }
   var comparisons = List<Comparison>()
-  for gathered in batches {
-    sheet =
-      stock.sheet_for(sheets, gathered.thickness) else fail Problem.no_sheet(gathered.thickness)
-    before = old_plan(Job { batch: gathered, sheet, shear })
-    comparisons.push(compare(before, nested.lay_out(before)))
+  for at, gathered in batches {
+    invariant comparisons.map(plans => plans.now.job.batch) == batches[..at]
+    invariant every plans in comparisons { plans.now.job.shear == shear }
+
+    comparisons.push(plan_batch(gathered, sheets, shear))
   }
 
   comparisons
