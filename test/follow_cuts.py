@@ -1,0 +1,110 @@
+#!/usr/bin/env python3
+"""Follows the built program's printed cuts as an operator would, and checks every rule.
+
+The claims stop at the plan. This reads only what's printed, and shares no code with the program.
+"""
+import os
+import random
+import re
+import subprocess
+from collections import Counter
+
+HEADING = re.compile(r"(\S+) mm, sheets? (\d+)(?: to (\d+))? of (\d+)(?:, cut alike)?")
+PIECE = re.compile(r"(\S+) (\d+) x (\d+)(?: (leftover|for .+))?")
+
+
+def read_piece(text):
+    label, length, width, use = PIECE.fullmatch(text).groups()
+    return label, (int(length), int(width)), use
+
+
+def follow(lines, sheet, blade, hold):
+    """Returns the size and use of each piece that one sheet's cuts end with."""
+    if lines[0].startswith("No cuts: "):
+        _, size, use = read_piece(lines[0].removeprefix("No cuts: "))
+        assert size == sheet
+        return [(size, use)]
+
+    bench, finished = {"sheet": sheet}, []
+    for number, line in enumerate(lines[1:], 1):
+        cut, piece, gauge, across, *parts = re.split(r"  +", line.strip())
+        label, whole, _ = read_piece(piece)
+        assert int(cut) == number and bench.pop(label) == whole, line
+
+        parts = [read_piece(part) for part in parts]
+        (_, dropped, _), (_, held, _) = parts
+        side = 0 if dropped[0] != whole[0] else 1
+        assert dropped[side] == int(gauge) > 0 and dropped[side] + held[side] == whole[side], line
+        assert dropped[1 - side] == held[1 - side] == whole[1 - side] == int(across) <= blade, line
+        assert min(held) >= hold, line
+        for (label, size, use), letter in zip(parts, "ab"):
+            assert label == f"{number}{letter}", line
+            if use:
+                finished.append((size, use))
+            else:
+                bench[label] = size
+
+    assert not bench, bench
+    return finished
+
+
+def check(week, sheet, blade, hold):
+    """Each row of `week` is a name, plates, length, width and thickness. Returns what's printed."""
+    text = "exercise,plates,length,width,thickness\n"
+    text += "".join(",".join(map(str, row)) + "\n" for row in week)
+    options = f"--blade {blade} --hold {hold} --sheet {sheet[0]}x{sheet[1]}".split()
+    output = subprocess.check_output([os.environ["PROGRAM"], *options], input=text, text=True)
+    *layouts, summary = output.split("\n\n")
+
+    plates, sheets, leftovers, wanted, plate_area = (Counter() for _ in range(5))
+    for layout in layouts:
+        heading, *lines = layout.splitlines()
+        thickness, first, last, _ = HEADING.fullmatch(heading).groups()
+        assert int(first) == sheets[thickness] + 1, heading
+        copies = int(last or first) - int(first) + 1
+        sheets[thickness] += copies
+        for size, use in follow(lines, sheet, blade, hold):
+            if use == "leftover":
+                leftovers[thickness] += copies * size[0] * size[1]
+            else:
+                plates[use.removeprefix("for "), min(size), max(size), thickness] += copies
+
+    for name, count, length, width, thickness in week:
+        wanted[name, min(length, width), max(length, width), thickness] += count
+        plate_area[thickness] += count * length * width
+    assert plates == wanted
+
+    *rows, total = [re.split(r"  +", line) for line in summary.splitlines()[2:]]
+    figures = [[int(cell.replace(",", "")) for cell in row[-6:]] for row in [*rows, total]]
+    assert figures[-1] == [sum(column) for column in zip(*figures[:-1])]
+    assert [row[0] for row in rows] == [f"{each} mm" for each in sorted(sheets, key=float)]
+    for row, (before, now, saved, in_plates, in_leftovers, in_sheets) in zip(rows, figures):
+        thickness = row[0].removesuffix(" mm")
+        assert now == sheets[thickness] <= before and saved == before - now, row
+        assert (in_plates, in_leftovers) == (plate_area[thickness], leftovers[thickness]), row
+        assert in_plates + in_leftovers == in_sheets == now * sheet[0] * sheet[1], row
+    return output
+
+
+def random_week(rng, exercises, most_plates):
+    # Names repeat, and some plates are narrower than the hold.
+    return [
+        (f"Joint {rng.randrange(exercises)}", rng.randint(1, most_plates), rng.randint(60, 700),
+         rng.randint(20, 400), rng.choice(["1.5", "10"]))
+        for _ in range(exercises)
+    ]
+
+
+rng = random.Random(1)
+for _ in range(6):
+    sheet = rng.choice([(2000, 1000), (2500, 1250), (800, 800)])
+    check(random_week(rng, rng.randint(1, 8), 60), sheet, rng.choice([1250, 3000]), rng.randint(1, 60))
+
+# The same week always gives the same cuts.
+week = random_week(rng, 3, 100)
+assert check(week, (2000, 1000), 1250, 40) == check(week, (2000, 1000), 1250, 40)
+
+# These are far beyond a school's week: many exercises, many plates, and many cuts in one sheet.
+check(random_week(rng, 3000, 5), (2000, 1000), 1250, 40)
+check(random_week(rng, 10, 2**31 - 1), (2000, 1000), 1250, 40)
+check([("Tile", 100_000, 4, 5, "1"), ("Pad", 3, 2000, 1000, "2")], (2000, 1000), 1250, 4)
