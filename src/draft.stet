@@ -1,5 +1,5 @@
-// One sheet's layout while the search works on it. A Draft tracks only the free pieces, so that
-// it's cheap to make thousands. The one that's chosen is then replayed as a Layout.
+// The search within one sheet. A Draft tracks only the free pieces, so that it's cheap to make
+// thousands. The best is kept as a Pattern, which can be replayed as a Layout.
 import random
 import ./layout { Layout }
 import ./plan { Job }
@@ -9,19 +9,26 @@ import ./week { Count }
 
 // What to do with the next free piece. The parts that it leaves are filled in the same way, which
 // is how cuts come to be nested.
-pub type Move = strip(Side, Strip) | divide(Side, Mm) | leave
+type Move = strip(Side, Strip) | divide(Side, Mm) | leave
 
 // How many plates an exercise still wants, and what one is worth to the search. Prices are
 // whole numbers, so that the same plates add up to the same worth in any order.
 pub data Demand { size: Rect, wanted: Int, price: F64 }
 
-pub type Draft {
+type Draft {
   job: read Job,
-  pub readonly demands: List<Demand>,
+  demands: List<Demand>,
   free: List<Rect>,  // The last is filled next.
-  pub readonly moves: List<Move> = [],
+  moves: List<Move> = [],
   worth: F64 = 0.0,
-  pub readonly largest_leftover: Int = 0,
+  largest_leftover: Int = 0,
+}
+
+// `made` has each exercise that's on the sheet, and its number of plates there.
+pub type Pattern {
+  moves: List<Move>,
+  pub readonly made: List<(Size, Count)>,
+  pub readonly largest_leftover: Int,
 }
 
 // The share of a strip's end that other plates are expected to fill.
@@ -133,7 +140,7 @@ fn Draft.merit(self) -> (F64, Int, Int) { (@worth, @largest_leftover, -@moves.si
 
 // Fills a sheet, and then tries to do better: each try keeps the best draft's first moves, makes
 // one at random, and finishes from there. The tries move from the first cut to the last.
-pub fn fill(job: Job, demands: [Demand], tries: Size, edit rng: random.Rng) -> Draft {
+pub fn fill(job: Job, demands: [Demand], tries: Size, edit rng: random.Rng) -> Pattern {
   var kept = Draft.new(job, demands)
   var best = copy kept
   best.finish()
@@ -149,12 +156,19 @@ pub fn fill(job: Job, demands: [Demand], tries: Size, edit rng: random.Rng) -> D
     if trial.merit() > best.merit() { best = trial }
   }
 
-  best
+  var made = List<(Size, Count)>()
+  for n, demand in demands {
+    if Count.of(demand.wanted - best.demands[n].wanted) is some(plates) { made.push((n, plates)) }
+  }
+
+  Pattern { moves: best.moves, made, largest_leftover: best.largest_leftover }
 }
 
+pub fn Pattern.move_count(self) -> Size { @moves.size }
+
 // Fails only if the search has proposed a cut that can't be made.
-pub fn Draft.layout(self) -> Layout {
-  var sheet = Layout.new(@job.shear, @job.sheet), free: List<Size> = [0]
+pub fn Pattern.layout(self, job: Job) -> Layout {
+  var sheet = Layout.new(job.shear, job.sheet), free: List<Size> = [0]
   for move in @moves {
     piece = free.pop() else panic("a move is made for a free piece")
     match move {

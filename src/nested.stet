@@ -1,6 +1,6 @@
 // The search for nested cuts. It only proposes: Layout and Plan decide what's allowed.
 import random
-import ./draft { Demand, Draft }
+import ./draft { Demand, Pattern }
 import ./plan { Job, Plan, Run }
 import ./shop { Rect }
 import ./week { Count }
@@ -18,20 +18,14 @@ const max_tries = 2000
 const max_price_step = 0.2
 const max_markup = 1.5
 
-// `made` has each exercise that's on one of these sheets, and its number of plates there.
-type Sheets { draft: Draft, made: List<(Size, Count)>, copies: Count }
+type Sheets { pattern: Pattern, copies: Count }
 
-// Repeats a draft as often as the demands allow, and takes its plates off them.
-fn repeat(take sheet: Draft, edit demands: [Demand]) -> Sheets {
-  var made = List<(Size, Count)>()
-  for n, demand in demands {
-    if Count.of(demand.wanted - sheet.demands[n].wanted) is some(plates) { made.push((n, plates)) }
-  }
-
-  copies = made.map(((n, plates)) => demands[n].wanted / plates).min()
+// Repeats a pattern as often as the demands allow, and takes its plates off them.
+fn repeat(take pattern: Pattern, edit demands: [Demand]) -> Sheets {
+  copies = pattern.made.map(((n, plates)) => demands[n].wanted / plates).min()
     else panic("a plate that fits the old strips fits an empty sheet")
-  for (n, plates) in made { demands[n].wanted -= copies * plates }
-  Sheets { draft: sheet, made, copies }
+  for (n, plates) in pattern.made { demands[n].wanted -= copies * plates }
+  Sheets { pattern, copies }
 }
 
 fn fill_sheets(
@@ -42,8 +36,8 @@ fn fill_sheets(
 ) -> List<Sheets> {
   var filled = List<Sheets>()
   while demands.any(demand => demand.wanted > 0) {
-    sheet = draft.fill(job, demands, tries, edit rng)
-    filled.push(repeat(sheet, edit demands))
+    pattern = draft.fill(job, demands, tries, edit rng)
+    filled.push(repeat(pattern, edit demands))
   }
 
   filled
@@ -61,7 +55,7 @@ fn first_demands(job: Job) -> List<Demand> {
 
 // Fewer sheets come first, and then the largest leftover.
 fn merit(filled: [Sheets]) -> (Int, Int) {
-  largest_leftover = filled.map(sheets => sheets.draft.largest_leftover).max() else 0
+  largest_leftover = filled.map(sheets => sheets.pattern.largest_leftover).max() else 0
   (-filled.sum(sheets => Int(sheets.copies)), largest_leftover)
 }
 
@@ -70,9 +64,9 @@ fn merit(filled: [Sheets]) -> (Int, Int) {
 fn reprice(edit demands: [Demand], filled: [Sheets], sheet: Rect, edit rng: random.Rng) {
   var steel = List.filled(demands.size, 0.0)
   for sheets in filled {
-    used = sheets.made.sum(((n, plates)) => plates * demands[n].size.area())
+    used = sheets.pattern.made.sum(((n, plates)) => plates * demands[n].size.area())
     cost = min(F64(sheet.area()) / F64(used), max_markup)
-    for (n, plates) in sheets.made { steel[n] += cost * F64(plates * sheets.copies) }
+    for (n, plates) in sheets.pattern.made { steel[n] += cost * F64(plates * sheets.copies) }
   }
 
   for n, edit demand in demands {
@@ -88,7 +82,7 @@ fn search(job: Job, effort: Size) -> List<Sheets> {
   if best.is_empty() { return best }
 
   // One try on every sheet takes about as much work as that greedy plan did.
-  all_tries = effort / (demands.size * best.sum(sheets => sheets.draft.moves.size))
+  all_tries = effort / (demands.size * best.sum(sheets => sheets.pattern.move_count()))
   rounds = min(all_tries, max_rounds)
   for _ in 0..rounds {
     filled = fill_sheets(job, demands, min(all_tries / rounds, max_tries), edit rng)
@@ -107,7 +101,7 @@ pub fn lay_out(before: Plan, effort: Size = full_effort) -> Plan {
   best = search(job, effort)
   {
     Plan.checked(job, best.map(sheets => Run {
-      layout: sheets.draft.layout(),
+      layout: sheets.pattern.layout(job),
       copies: sheets.copies,
     }))
   } catch e {
