@@ -23,3 +23,11 @@
 - A plate is refused if such a strip can't give it. No other cuts could either, except on a bar
   that's narrower than twice the hold.
 - Where the search and the old strips take as many sheets, the search's cuts are printed.
+- Of the plans with the fewest sheets, the search prefers the one with the largest single leftover.
+- The same week and options always give the same cuts.
+- The blade takes no steel, sheets' edges aren't trimmed, and there are as many sheets as needed.
+- Cuts are numbered from 1 on each sheet. Sheets that are cut alike are listed once.
+- An exercise may have several rows, as for two sizes of plate. Empty rows, rows that need 0 plates
+  and extra columns are ignored.
+- Lengths and counts go up to 2,147,483,647, the range of the old module's ints.
+- If any exercise can't be cut, nothing is printed but the reason.
