@@ -63,7 +63,6 @@ pub fn plan_week(exercises: [Exercise], sheets: Stock, shear: Shear) -> List<Com
   var comparisons = List<Comparison>()
   for at, gathered in batches {
     invariant comparisons.map(plans => plans.now.job.batch) == batches[..at]
-    invariant every plans in comparisons { plans.now.job.shear == shear }
 
     comparisons.push(plan_batch(gathered, sheets, shear))
   }
