@@ -40,7 +40,9 @@ fn old_plan(job: Job) -> Plan {
 
 fn plan_batch(gathered: Batch, sheets: Stock, shear: Shear) -> Comparison {
   claim if succeeds {
-    result.now.job.batch == gathered and result.now.job.shear == shear
+    result.now.job.batch == gathered
+      and result.now.job.shear == shear
+      and stock.is_sheet_for(sheets, gathered.thickness, result.now.job.sheet)
   }
 
   thickness = gathered.thickness
@@ -58,6 +60,15 @@ pub fn plan_week(exercises: [Exercise], sheets: Stock, shear: Shear) -> List<Com
   claim if succeeds {
     every plans in result { plans.now.job.shear == shear }
   }
+
+  // Each thickness is planned on the size of sheet that it was given.
+  claim if succeeds {
+    every plans in result {
+      stock.is_sheet_for(sheets, plans.now.job.batch.thickness, plans.now.job.sheet)
+    }
+  }
+
+  claim if fails :no_sheet(thickness) { not stock.has_sheet_for(sheets, thickness) }
 
   batches = batch.gather(exercises) catch WronglyGathered(_) { fail Problem.old_module_is_wrong }
   var comparisons = List<Comparison>()

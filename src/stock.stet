@@ -28,8 +28,31 @@ pub type Stock = List<SheetSize>
   where it.size > 0, "is needed",
     Set.of(it.map(sheet => sheet.thickness)).size == it.size, "gives two sizes for one thickness"
 
-// Returns the sheet for a thickness, with its longer side as its length.
+// A size is meant for its own thickness, and a general one for any that has no size of its own.
+spec fn is_meant_for(stock: [SheetSize], given: SheetSize, thickness: Thickness) -> Bool {
+  match given.thickness {
+    some(own) => own == thickness
+    none => every other in stock { other.thickness != thickness }
+  }
+}
+
+pub spec fn has_sheet_for(stock: [SheetSize], thickness: Thickness) -> Bool {
+  any given in stock { given.thickness == thickness or given.thickness is none }
+}
+
+// Whether `sheet` is a size that's meant for the thickness, with its longer side as its length.
+pub spec fn is_sheet_for(stock: [SheetSize], thickness: Thickness, sheet: Rect) -> Bool {
+  any given in stock {
+    is_meant_for(stock, given, thickness)
+      and sheet.length == max(given.size.length, given.size.width)
+      and sheet.width == min(given.size.length, given.size.width)
+  }
+}
+
 pub fn sheet_for(stock: Stock, thickness: Thickness) -> Rect? {
+  claim (result is not none) == has_sheet_for(stock, thickness)
+  claim if result is some(chosen) { is_sheet_for(stock, thickness, chosen) }
+
   sheet = try (stock.first_where(sheet => sheet.thickness == thickness)
     else stock.first_where(sheet => sheet.thickness is none))
   if sheet.size.length >= sheet.size.width { sheet.size } else { sheet.size.turned() }

@@ -18,6 +18,15 @@ test "a thickness's own size comes before the general one" {
   expect sheet_for(sizes(["2000x1000x3"]), 6) is none
 }
 
+// The claims start from a SheetSize, and a round trip would pass if both ways made the same slip.
+test "a size's numbers are its length, its width and its thickness" {
+  size = Rect { length: 2500, width: 1250 }
+  expect SheetSize.read("2500x1250") == SheetSize { size, thickness: none }
+  expect SheetSize.read(each("2500x1250x3", "2500x1250x3.00")) == SheetSize { size, thickness: 3 }
+  expect SheetSize.read("2500x1250x0.75") == SheetSize { size, thickness: 0.75 }
+  expect SheetSize.read("2500x1250x3.175") is none
+}
+
 test "a thickness can't have two sizes" {
   expect Stock.of(sizes(["9x9", "8x8"])) is none
   expect Stock.of(sizes(["9x9x3", "8x8x3.0"])) is none

@@ -48,22 +48,35 @@ def follow(lines, sheet, blade, hold):
     return finished
 
 
-def check(week, sheet, blade, hold):
-    """Each row of `week` is a name, plates, length, width and thickness. Returns what's printed."""
+def sheet_for(stock, thickness):
+    size = stock.get(thickness) or stock[None]
+    return max(size), min(size)
+
+
+def check(week, stock, blade, hold):
+    """Returns what's printed for a week.
+
+    Each row of `week` is a name, plates, length, width and thickness. `stock` has the size of sheet
+    for each thickness, and under None the size for all the others.
+    """
     text = "exercise,plates,length,width,thickness\n"
     text += "".join(",".join(map(str, row)) + "\n" for row in week)
-    options = f"--blade {blade} --hold {hold} --sheet {sheet[0]}x{sheet[1]}".split()
+    options = ["--blade", str(blade), "--hold", str(hold)]
+    for thickness, (length, width) in stock.items():
+        options += ["--sheet", f"{length}x{width}" + (f"x{thickness}" if thickness else "")]
     output = subprocess.check_output([os.environ["PROGRAM"], *options], input=text, text=True)
     *layouts, summary = output.split("\n\n")
 
     plates, sheets, leftovers, wanted, plate_area = (Counter() for _ in range(5))
+    announced = set()
     for layout in layouts:
         heading, *lines = layout.splitlines()
-        thickness, first, last, _ = HEADING.fullmatch(heading).groups()
+        thickness, first, last, out_of = HEADING.fullmatch(heading).groups()
+        announced.add((thickness, int(out_of)))
         assert int(first) == sheets[thickness] + 1, heading
         copies = int(last or first) - int(first) + 1
         sheets[thickness] += copies
-        for size, use in follow(lines, sheet, blade, hold):
+        for size, use in follow(lines, sheet_for(stock, thickness), blade, hold):
             if use == "leftover":
                 leftovers[thickness] += copies * size[0] * size[1]
             else:
@@ -73,6 +86,7 @@ def check(week, sheet, blade, hold):
         wanted[name, min(length, width), max(length, width), thickness] += count
         plate_area[thickness] += count * length * width
     assert plates == wanted
+    assert announced == set(sheets.items()), announced
 
     *rows, total = [re.split(r"  +", line) for line in summary.splitlines()[2:]]
     figures = [[int(cell.replace(",", "")) for cell in row[-6:]] for row in [*rows, total]]
@@ -80,6 +94,8 @@ def check(week, sheet, blade, hold):
     assert [row[0] for row in rows] == [f"{each} mm" for each in sorted(sheets, key=float)]
     for row, (before, now, saved, in_plates, in_leftovers, in_sheets) in zip(rows, figures):
         thickness = row[0].removesuffix(" mm")
+        sheet = sheet_for(stock, thickness)
+        assert row[1] == f"{sheet[0]} x {sheet[1]}", row
         assert now == sheets[thickness] <= before and saved == before - now, row
         assert (in_plates, in_leftovers) == (plate_area[thickness], leftovers[thickness]), row
         assert in_plates + in_leftovers == in_sheets == now * sheet[0] * sheet[1], row
@@ -95,16 +111,25 @@ def random_week(rng, exercises, most_plates):
     ]
 
 
+USUAL = {None: (2000, 1000)}
+
 rng = random.Random(1)
 for _ in range(6):
     sheet = rng.choice([(2000, 1000), (2500, 1250), (800, 800)])
-    check(random_week(rng, rng.randint(1, 8), 60), sheet, rng.choice([1250, 3000]), rng.randint(1, 60))
+    check(random_week(rng, rng.randint(1, 8), 60), {None: sheet}, rng.choice([1250, 3000]),
+          rng.randint(1, 60))
 
 # The same week always gives the same cuts.
 week = random_week(rng, 3, 100)
-assert check(week, (2000, 1000), 1250, 40) == check(week, (2000, 1000), 1250, 40)
+assert check(week, USUAL, 1250, 40) == check(week, USUAL, 1250, 40)
 
 # These are far beyond a school's week: many exercises, many plates, and many cuts in one sheet.
-check(random_week(rng, 3000, 5), (2000, 1000), 1250, 40)
-check(random_week(rng, 10, 2**31 - 1), (2000, 1000), 1250, 40)
-check([("Tile", 100_000, 4, 5, "1"), ("Pad", 3, 2000, 1000, "2")], (2000, 1000), 1250, 4)
+check(random_week(rng, 3000, 5), USUAL, 1250, 40)
+check(random_week(rng, 10, 2**31 - 1), USUAL, 1250, 40)
+check([("Tile", 100_000, 4, 5, "1"), ("Pad", 3, 2000, 1000, "2")], USUAL, 1250, 4)
+
+# A thickness has its own size, before or after the general one or without it, and either way round.
+week = [("Lap", 40, 300, 200, "1.5"), ("Tee", 40, 300, 200, "3"), ("Butt", 40, 300, 200, "15")]
+check(week, {None: (2000, 1000), "3": (2500, 1250)}, 1250, 40)
+check(week, {"1.5": (1250, 2500), "30": (500, 500), None: (1000, 2000)}, 1250, 40)
+check(week, {"15": (800, 800), "3": (2500, 1250), "1.5": (900, 1200)}, 1250, 40)
