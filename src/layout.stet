@@ -59,6 +59,10 @@ spec fn final_area(piece: Piece) -> Int {
   if piece.fate is :divided(_) { 0 } else { piece.size.length * piece.size.width }
 }
 
+pub spec fn plate_area(piece: Piece) -> Int {
+  if piece.fate is :plate(_) { piece.size.length * piece.size.width } else { 0 }
+}
+
 pub type Refusal = no_such_piece | impossible_cut
 
 pub fn Layout.new(shear: Shear, sheet: Rect) -> Layout {
@@ -101,10 +105,12 @@ pub fn Layout.keep_as_plate(edit self, piece: Size, exercise: Size) {
 
 // Returns the area of the plates, and then that of the leftovers.
 pub fn Layout.areas(self) -> (Int, Int) {
+  claim result.0 == @pieces.sum(piece => plate_area(piece))
   claim result.0 + result.1 == @sheet.length * @sheet.width
 
   var plates = 0, leftovers = 0
   for at, piece in @pieces {
+    invariant plates == @pieces[..at].sum(done => plate_area(done))
     invariant plates + leftovers == @pieces[..at].sum(done => final_area(done))
 
     match piece.fate {

@@ -1,5 +1,7 @@
 // All the sheets for one thickness. Layouts are checked against the exercises before they become a
 // Plan, so neither the old module nor the search has to be trusted.
+part proofs/plan
+
 import ./batch { Batch }
 import ./layout { Layout, Piece }
 import ./shop { Rect, Shear }
@@ -73,11 +75,14 @@ pub fn Plan.sheet_count(self) -> Int { @runs.sum(run => Int(run.copies)) }
 pub data Areas { plates: i128, leftovers: i128, sheets: i128 }
 
 pub fn Plan.areas(self) -> Areas {
+  claim result.plates == week.area_asked_for(@job.batch.exercises)
   claim result.plates + result.leftovers == result.sheets
   claim result.sheets == @runs.sum(run => Int(run.copies)) * @job.sheet.length * @job.sheet.width
 
+  proof plates_are_those_asked_for(self)
   var plates: i128 = 0, leftovers: i128 = 0
   for at, run in @runs {
+    invariant plates == @runs[..at].sum(done => plate_area_of(done))
     invariant plates + leftovers
       == @runs[..at].sum(each_run => Int(each_run.copies)) * @job.sheet.area()
 

@@ -16,6 +16,11 @@ pub fn thickness_text(thickness: Thickness) -> Text {
 
 pub data Exercise { name: Text, plates: Count, size: Rect, thickness: Thickness }
 
+// The steel that these exercises' plates come to, in square millimeters.
+pub spec fn area_asked_for(exercises: [Exercise]) -> Int {
+  exercises.sum(exercise => exercise.plates * (exercise.size.length * exercise.size.width))
+}
+
 type Name = Text where not it.is_blank(), "can't be blank"
 type CountOrZero = Int where 0 <= it <= 2_147_483_647
 
