@@ -69,6 +69,8 @@ pub fn Plan.checked(job: Job, take runs: List<Run>) -> Plan {
   Plan { job, runs }
 }
 
+pub spec fn Plan.sheets_used(self) -> Int { @runs.sum(run => Int(run.copies)) }
+
 pub fn Plan.sheet_count(self) -> Int { @runs.sum(run => Int(run.copies)) }
 
 // In square millimeters.
@@ -77,7 +79,7 @@ pub data Areas { plates: i128, leftovers: i128, sheets: i128 }
 pub fn Plan.areas(self) -> Areas {
   claim result.plates == week.area_asked_for(@job.batch.exercises)
   claim result.plates + result.leftovers == result.sheets
-  claim result.sheets == @runs.sum(run => Int(run.copies)) * @job.sheet.length * @job.sheet.width
+  claim result.sheets == @sheets_used() * @job.sheet.length * @job.sheet.width
 
   proof plates_are_those_asked_for(self)
   var plates: i128 = 0, leftovers: i128 = 0

@@ -12,11 +12,13 @@ import ./week { Exercise, Thickness }
 // One thickness's plan, beside the old module's.
 pub type Comparison { pub readonly before: Plan, pub readonly now: Plan }
   claim @now.job == @before.job
-  claim @now.runs.sum(run => Int(run.copies)) <= @before.runs.sum(run => Int(run.copies))
+  claim @now.sheets_used() <= @before.sheets_used()
 
 // The search isn't exhaustive, so the old strips are kept if they take fewer sheets.
 fn compare(take before: Plan, take proposed: Plan) -> Comparison {
   proved require proposed.job == before.job
+  claim result.before == before
+  claim result.now == if proposed.sheets_used() > before.sheets_used() { before } else { proposed }
 
   now = if proposed.sheet_count() <= before.sheet_count() { proposed } else { before }
   Comparison { before, now }
@@ -45,6 +47,11 @@ fn plan_batch(gathered: Batch, sheets: Stock, shear: Shear) -> Comparison {
       and stock.is_sheet_for(sheets, gathered.thickness, result.now.job.sheet)
   }
 
+  // What it's compared with is the old module's plan.
+  claim if succeeds {
+    last uniform.lay_out returned strips and result.before == strips
+  }
+
   thickness = gathered.thickness
   sheet = stock.sheet_for(sheets, thickness) else fail Problem.no_sheet(thickness)
   before = old_plan(Job { batch: gathered, sheet, shear })
@@ -65,6 +72,13 @@ pub fn plan_week(exercises: [Exercise], sheets: Stock, shear: Shear) -> List<Com
   claim if succeeds {
     every plans in result {
       stock.is_sheet_for(sheets, plans.now.job.batch.thickness, plans.now.job.sheet)
+    }
+  }
+
+  // Each is compared with the old module's plan.
+  claim if succeeds {
+    every plans in result {
+      any uniform.lay_out returned strips { plans.before == strips }
     }
   }
 
