@@ -18,8 +18,10 @@
 6. No thickness takes more sheets than the old strips did.
 
 ## Other rules
-- The old layout cuts its strips across the sheet's shorter side, deepest first. Each exercise's
-  plates are turned whichever way takes less of the sheet's length.
+- The old layout cuts its strips across the sheet's shorter side, and fills all but the last of an
+  exercise's strips. Each exercise's plates are turned whichever way takes less of the sheet's
+  length, and on a tie their `length` lies along it. The strips are laid deepest first, and then in
+  the week's order, each on the first sheet that has room for it.
 - A plate is refused if such a strip can't give it. No other cuts could either, except on a bar
   that's narrower than twice the hold.
 - Where the search and the old strips take as many sheets, the search's cuts are printed.

@@ -48,6 +48,38 @@ def follow(lines, sheet, blade, hold):
     return finished
 
 
+def old_sheets(rows, sheet, blade, hold):
+    """Counts the sheets of uniform strips in NOTES.md, for weeks too large for the Stet model."""
+    def parts(left, part, edge):
+        if part == left or not hold <= edge <= blade:
+            return int(part == left)
+        return max(left if part >= hold else left - hold, 0) // part
+
+    strips = []  # For each row, its strips' depth and their number.
+    for _, count, length, width, _ in rows:
+        ways = [
+            [depth, -(-count // parts(sheet[1], pitch, depth))]
+            for depth, pitch in [(length, width), (width, length)]
+            if parts(sheet[1], pitch, depth) and parts(sheet[0], depth, sheet[1])
+        ]
+        strips.append(min(ways, key=lambda way: way[0] * way[1]))
+
+    strips.sort(key=lambda strip: -strip[0])
+    sheets = 0
+    while strips:
+        room, laid = sheet[0], []
+        for strip in strips:
+            if number := min(strip[1], parts(room, strip[0], sheet[1])):
+                room -= number * strip[0]
+                laid.append((strip, number))
+        copies = min(strip[1] // number for strip, number in laid)
+        for strip, number in laid:
+            strip[1] -= copies * number
+        sheets += copies
+        strips = [strip for strip in strips if strip[1]]
+    return sheets
+
+
 def sheet_for(stock, thickness):
     size = stock.get(thickness) or stock[None]
     return max(size), min(size)
@@ -96,6 +128,8 @@ def check(week, stock, blade, hold):
         thickness = row[0].removesuffix(" mm")
         sheet = sheet_for(stock, thickness)
         assert row[1] == f"{sheet[0]} x {sheet[1]}", row
+        of_thickness = [exercise for exercise in week if exercise[4] == thickness]
+        assert before == old_sheets(of_thickness, sheet, blade, hold), row
         assert now == sheets[thickness] <= before and saved == before - now, row
         assert (in_plates, in_leftovers) == (plate_area[thickness], leftovers[thickness]), row
         assert in_plates + in_leftovers == in_sheets == now * sheet[0] * sheet[1], row
