@@ -61,6 +61,19 @@ fn explain(problem: Problem, shear: Shear) -> Failure {
 }
 
 fn run(options: Options) {
+  // What's planned is the week that was read, with the options as they were given.
+  claim before planner.plan_week(planned, sheets, on_shear) {
+    last read_week returned listed
+      and planned == listed
+      and sheets == options.sheets
+      and on_shear.blade == options.blade
+      and on_shear.hold == options.hold
+  }
+
+  // No cut is printed until the whole week has been planned.
+  claim before io.with_stdout(_) { planner.plan_week returned _ }
+  claim never uses Stdout except [io.with_stdout]
+
   shear = Shear { blade: options.blade, hold: options.hold }
   exercises = read_week(options.file)
   comparisons = planner.plan_week(exercises, options.sheets, shear) catch problem {

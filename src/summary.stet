@@ -3,7 +3,18 @@ import unicode
 import ./planner { Comparison }
 import ./week { thickness_text }
 
+// In the order of the headings.
 fn figures(plans: Comparison) -> List<i128> {
+  spec job = plans.now.job
+  claim result is [sheets_before, sheets_now, saved, in_plates, in_leftovers, in_sheets]
+    and sheets_before == plans.before.sheets_used()
+    and sheets_now == plans.now.sheets_used()
+    and saved == sheets_before - sheets_now
+    and saved >= 0
+    and in_plates == week.area_asked_for(job.batch.exercises)
+    and in_sheets == sheets_now * job.sheet.length * job.sheet.width
+    and in_plates + in_leftovers == in_sheets
+
   before = plans.before.sheet_count()
   now = plans.now.sheet_count()
   areas = plans.now.areas()
