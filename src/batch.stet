@@ -13,7 +13,8 @@ pub spec fn is_gathered(exercises: [Exercise], batches: [Batch]) -> Bool {
       any batch in batches { batch.thickness == exercise.thickness }
     })
     and every batch in batches {
-      batch.exercises == exercises.filter(exercise => exercise.thickness == batch.thickness)
+      batch.exercises.size > 0
+        and batch.exercises == exercises.filter(exercise => exercise.thickness == batch.thickness)
     }
 }
 
@@ -34,7 +35,8 @@ pub fn gather(exercises: [Exercise]) -> List<Batch> {
   has_every_thickness =
     exercises.all(exercise => batches.any(batch => batch.thickness == exercise.thickness))
   has_right_members = batches.all(batch => {
-    batch.exercises == exercises.filter(exercise => exercise.thickness == batch.thickness)
+    not batch.exercises.is_empty()
+      and batch.exercises == exercises.filter(exercise => exercise.thickness == batch.thickness)
   })
 
   if not (is_in_order and has_every_thickness and has_right_members) { fail WronglyGathered {} }

@@ -31,6 +31,7 @@ test "an exercise that C loses, repeats, misplaces or makes up is noticed" {
     [thin, Group { ..thick, members: [0, 0] }],
     [thin, Group { ..thick, members: [0, 1, 2] }],
     [thin, Group { ..thick, members: [0, 3] }],
+    [thin, thick, Group { thickness: 10, members: [] }],
   ]
   Legacy.gather.answer_next(wrong[each(0..wrong.size)])
   expect gather(three_exercises()) fails WronglyGathered {}
