@@ -29,6 +29,7 @@
 - The same week and options always give the same cuts.
 - The blade takes no steel, sheets' edges aren't trimmed, and there are as many sheets as needed.
 - Cuts are numbered from 1 on each sheet. Sheets that are cut alike are listed once.
+- The first line has to name all five columns, even in an empty week, and no column twice.
 - An exercise may have several rows, as for two sizes of plate. Empty rows, rows that need 0 plates
   and extra columns are ignored.
 - Lengths and counts go up to 2,147,483,647, the range of the old module's ints.

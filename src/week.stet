@@ -24,7 +24,13 @@ pub spec fn area_asked_for(exercises: [Exercise]) -> Int {
 type Name = Text where not it.is_blank(), "can't be blank"
 type CountOrZero = Int where 0 <= it <= 2_147_483_647
 
-data Row { exercise: Name, plates: CountOrZero, length: Mm, width: Mm, thickness: Thickness }
+const columns: List<Text> = ["exercise", "plates", "length", "width", "thickness"]
+
+// The count is read first, since a row that needs no plates may leave its sizes out.
+data Need { plates: CountOrZero }
+Need is csv.Csv
+
+data Row { exercise: Name, length: Mm, width: Mm, thickness: Thickness }
 Row is csv.Csv
 
 pub type NoHeader {}
@@ -33,17 +39,29 @@ NoHeader is Shown {
   fn text(self) -> Text { "the file is empty" }
 }
 
+pub type NoColumn { name: Text }
+
+NoColumn is Shown {
+  fn text(self) -> Text { "the first line has no column named {@name}" }
+}
+
 // Returns the exercises that need any plates.
 pub fn read(text: Str) -> List<Exercise> {
   var reader = csv.named_reader(text, ',')
   if reader.names.is_empty() { fail NoHeader {} }
   reader.rename_columns(name => name.trim().lower_ascii())
 
+  // Without this, a file of one exercise and no header would pass for an empty week.
+  for name in columns {
+    if not reader.names.has(name) { fail NoColumn { name } }
+  }
+
+  options = csv.RecordOptions { trim_cells: true }
   var exercises = List<Exercise>()
   while reader.next() {
     if reader.row.all(cell => cell.is_blank()) { continue }
-    row = reader.decode<Row>(csv.RecordOptions { trim_cells: true })
-    plates = Count.of(row.plates) else continue
+    plates = Count.of(reader.decode<Need>(options).plates) else continue
+    row = reader.decode<Row>(options)
     size = Rect { length: row.length, width: row.width }
     exercises.push(Exercise { name: row.exercise, plates, size, thickness: row.thickness })
   }

@@ -14,6 +14,25 @@ test "columns are found by name, as a spreadsheet saves them" {
 
 test "empty rows, and exercises that need no plates, are left out" {
   expect read(header + "\n,,,,\nButt,0,150,50,6\n").is_empty()
+  expect read(header + "Theory,0,,,\n").is_empty()
+}
+
+test "every row that's written is read back" (rows: List<(Exercise, Bool)>) {
+  var text: Text = header, wanted = List<Exercise>()
+  for (drawn, is_needed) in rows {
+    name = "<{drawn.name}>"  // Names are trimmed, and can't be blank.
+    cell = name.replace("\"", "\"\"")
+    plates = if is_needed { Int(drawn.plates) } else { 0 }
+    text.add("\"{cell}\",{plates},{drawn.size.length},{drawn.size.width},{drawn.thickness}\n")
+    if is_needed { wanted.push(Exercise { ..drawn, name }) }
+  }
+
+  expect read(text) == wanted
+}
+
+test "a broken row is refused, and doesn't lose or change any plates" {
+  row = each("Butt,1,150,50", "Butt,1,150,50,1,5", "\"Butt,1,150,50,6")
+  expect problem(header + "Lap,1,100,40,3\n{row}\nTee,1,100,40,3\n").contains("line 3")
 }
 
 test "a bad cell is refused, with its line and column" {
@@ -34,6 +53,11 @@ test "a bad cell is refused, with its line and column" {
 test "a file without the columns is refused" {
   expect read("") fails NoHeader {}
   expect problem("exercise,plates,length,width\nButt,1,150,50\n").contains("thickness")
+}
+
+test "a lone exercise isn't taken for the header, and lost" {
+  expect problem("Butt,1,150,50,6\n") == "the first line has no column named exercise"
+  expect problem("exercise,plates,length,width\n") == "the first line has no column named thickness"
 }
 
 expect thickness_text(10) == "10 mm" and thickness_text(1.5) == "1.5 mm"
