@@ -28,6 +28,7 @@ pub type Problem = no_sheet(Thickness) | unfit(Exercise, sheet: Rect) | old_modu
 
 fn old_plan(job: Job) -> Plan {
   claim if succeeds { result.job == job }
+  claim never fails :no_sheet(_)
 
   uniform.lay_out(job) catch e {
     fail match e {
@@ -46,6 +47,8 @@ fn plan_batch(gathered: Batch, sheets: Stock, shear: Shear) -> Comparison {
       and result.now.job.shear == shear
       and stock.is_sheet_for(sheets, gathered.thickness, result.now.job.sheet)
   }
+
+  claim if fails :no_sheet(missing) { not stock.has_sheet_for(sheets, missing) }
 
   // What it's compared with is the old module's plan.
   claim if succeeds {
