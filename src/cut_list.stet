@@ -41,19 +41,25 @@ fn cuts_text(layout: Layout, exercises: [Exercise]) -> Text {
 }
 
 pub fn text(plan: Plan) -> Text {
+  // Two runs are cut alike if an exercise has two rows of one size.
+  var copies_by_cuts = Map<Text, Int>()
+  for run in plan.runs {
+    copies_by_cuts.get_or_insert(cuts_text(run.layout, plan.job.batch.exercises), 0) += run.copies
+  }
+
   var output = "", sheets_done = 0
   total = plan.sheet_count()
-  for run in plan.runs {
-    sheets = if run.copies == 1 {
+  for cuts, copies in copies_by_cuts {
+    sheets = if copies == 1 {
       "sheet {sheets_done + 1} of {total}"
     } else {
-      "sheets {sheets_done + 1} to {sheets_done + run.copies} of {total}, cut alike"
+      "sheets {sheets_done + 1} to {sheets_done + copies} of {total}, cut alike"
     }
 
     output.add("{thickness_text(plan.job.batch.thickness)}, {sheets}\n")
-    output.add(cuts_text(run.layout, plan.job.batch.exercises))
+    output.add(cuts)
     output.add("\n")
-    sheets_done += run.copies
+    sheets_done += copies
   }
 
   output

@@ -38,6 +38,15 @@ test "the cuts are numbered, and sheets that are cut alike are listed once" with
   })
 }
 
+test "sheets that are cut alike for two rows of an exercise are listed once" with scenarios {
+  with_tool(() => {
+    week = header + "Pad,1,220,150,6\nPad,2,150,220,6\n"
+    expect run_command("{shear_options} --sheet 220x150", input: week).stdout.starts_with(
+      "6 mm, sheets 1 to 3 of 3, cut alike\nNo cuts: sheet 220 x 150 for Pad\n\nSheets used"
+    )
+  })
+}
+
 test "the summary shows the sheets that nesting saves" with scenarios {
   with_tool(() => {
     week = header + "Bench,2,900,700,6\nButt,48,150,100,6\n"

@@ -100,11 +100,13 @@ def check(week, stock, blade, hold):
     *layouts, summary = output.split("\n\n")
 
     plates, sheets, leftovers, wanted, plate_area = (Counter() for _ in range(5))
-    announced = set()
+    announced, listed = set(), set()
     for layout in layouts:
         heading, *lines = layout.splitlines()
         thickness, first, last, out_of = HEADING.fullmatch(heading).groups()
         announced.add((thickness, int(out_of)))
+        assert (thickness, *lines) not in listed, heading
+        listed.add((thickness, *lines))
         assert int(first) == sheets[thickness] + 1, heading
         copies = int(last or first) - int(first) + 1
         sheets[thickness] += copies
