@@ -1,5 +1,7 @@
 // These tests run the real main, and the real C module, on a simulated machine.
 import server/scenarios { CommandResult, run_command }
+import ./legacy { Legacy, StripSheet, Unfit }
+import ./strip { Strip }
 
 const shear_options = "--blade 1250 --hold 40"
 const header = "exercise,plates,length,width,thickness\n"
@@ -81,6 +83,31 @@ test "a week that can't be cut is refused, and no cuts are printed" with scenari
       )
     expect run_command("{shear_options} --sheet 2000x1000", input: "")
       == refusal("the file is empty")
+  })
+}
+
+test "a week that isn't UTF-8 is refused" with scenarios {
+  with_tool(() => {
+    week = concat([header, "St", [0xf6], "sse,1,150,50,6\n"])
+    expect run_command("{shear_options} --sheet 2000x1000", input: week)
+      == refusal("the file isn't UTF-8")
+  })
+}
+
+test "a wrong answer from the C module exits with 4, and no cuts are printed" with scenarios {
+  with_tool(() => {
+    strip = Strip { exercise: 0, depth: 2000, pitch: 50, plates: 1 }
+    match each(0..4) {
+      0 => Legacy.gather.answer_next([])
+      1 => Legacy.lay_strips.answer_next([])
+      2 => Legacy.lay_strips.answer_next([StripSheet { strips: [strip, strip], copies: 1 }])
+      else => Legacy.lay_strips.answer_next(Unfit { order: 1 })
+    }
+
+    expect run_command("--blade 2000 --hold 40 --sheet 2000x1000 week.csv") == CommandResult {
+      exit_code: 4,
+      stderr: "plates: the old C module gave a wrong answer, so nothing is planned\n",
+    }
   })
 }
 

@@ -93,8 +93,9 @@ fn search(job: Job, effort: Size) -> List<Sheets> {
   best
 }
 
-// Takes the old plan, and not just its job, as evidence that every plate can be cut.
-pub fn lay_out(before: Plan, effort: Size = full_effort) -> Plan {
+// Takes the old plan, and not just its job, as evidence that every plate can be cut. It can't read
+// a clock or draw a fresh seed, so the same job always gives the same cuts.
+pub fn lay_out(before: Plan, effort: Size = full_effort) -> Plan uses nothing {
   claim result.job == before.job
 
   job = before.job

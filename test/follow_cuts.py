@@ -48,28 +48,33 @@ def follow(lines, sheet, blade, hold):
     return finished
 
 
+def parts(left, part, edge, blade, hold):
+    """Returns how many parts come off what's left, by cuts that are `edge` long."""
+    if part == left or not hold <= edge <= blade:
+        return int(part == left)
+    return max(left if part >= hold else left - hold, 0) // part
+
+
+def old_strips(row, sheet, blade, hold):
+    """Returns the depth and number of a row's uniform strips, or None if no strip can give it."""
+    _, count, length, width, _ = row
+    ways = []
+    for depth, pitch in [(length, width), (width, length)]:
+        per_strip = parts(sheet[1], pitch, depth, blade, hold)
+        if per_strip and parts(sheet[0], depth, sheet[1], blade, hold):
+            ways.append([depth, -(-count // per_strip)])
+    return min(ways, key=lambda way: way[0] * way[1], default=None)
+
+
 def old_sheets(rows, sheet, blade, hold):
-    """Counts the sheets of uniform strips in NOTES.md, for weeks too large for the Stet model."""
-    def parts(left, part, edge):
-        if part == left or not hold <= edge <= blade:
-            return int(part == left)
-        return max(left if part >= hold else left - hold, 0) // part
-
-    strips = []  # For each row, its strips' depth and their number.
-    for _, count, length, width, _ in rows:
-        ways = [
-            [depth, -(-count // parts(sheet[1], pitch, depth))]
-            for depth, pitch in [(length, width), (width, length)]
-            if parts(sheet[1], pitch, depth) and parts(sheet[0], depth, sheet[1])
-        ]
-        strips.append(min(ways, key=lambda way: way[0] * way[1]))
-
+    """Counts the sheets of uniform strips in NOTES.md, even for weeks too large for the Stet model."""
+    strips = [old_strips(row, sheet, blade, hold) for row in rows]
     strips.sort(key=lambda strip: -strip[0])
     sheets = 0
     while strips:
         room, laid = sheet[0], []
         for strip in strips:
-            if number := min(strip[1], parts(room, strip[0], sheet[1])):
+            if number := min(strip[1], parts(room, strip[0], sheet[1], blade, hold)):
                 room -= number * strip[0]
                 laid.append((strip, number))
         copies = min(strip[1] // number for strip, number in laid)
@@ -85,8 +90,8 @@ def sheet_for(stock, thickness):
     return max(size), min(size)
 
 
-def check(week, stock, blade, hold):
-    """Returns what's printed for a week.
+def run(week, stock, blade, hold):
+    """Runs the program on a week.
 
     Each row of `week` is a name, plates, length, width and thickness. `stock` has the size of sheet
     for each thickness, and under None the size for all the others.
@@ -96,8 +101,15 @@ def check(week, stock, blade, hold):
     options = ["--blade", str(blade), "--hold", str(hold)]
     for thickness, (length, width) in stock.items():
         options += ["--sheet", f"{length}x{width}" + (f"x{thickness}" if thickness else "")]
-    output = subprocess.check_output([os.environ["PROGRAM"], *options], input=text, text=True)
-    *layouts, summary = output.split("\n\n")
+    command = [os.environ["PROGRAM"], *options]
+    return subprocess.run(command, input=text, text=True, capture_output=True)
+
+
+def check(week, stock, blade, hold):
+    """Checks a week that can be cut, and returns what's printed."""
+    result = run(week, stock, blade, hold)
+    assert (result.returncode, result.stderr) == (0, ""), result
+    *layouts, summary = result.stdout.split("\n\n")
 
     plates, sheets, leftovers, wanted, plate_area = (Counter() for _ in range(5))
     announced, listed = set(), set()
@@ -135,7 +147,7 @@ def check(week, stock, blade, hold):
         assert now == sheets[thickness] <= before and saved == before - now, row
         assert (in_plates, in_leftovers) == (plate_area[thickness], leftovers[thickness]), row
         assert in_plates + in_leftovers == in_sheets == now * sheet[0] * sheet[1], row
-    return output
+    return result.stdout
 
 
 def random_week(rng, exercises, most_plates):
@@ -169,3 +181,24 @@ week = [("Lap", 40, 300, 200, "1.5"), ("Tee", 40, 300, 200, "3"), ("Butt", 40, 3
 check(week, {None: (2000, 1000), "3": (2500, 1250)}, 1250, 40)
 check(week, {"1.5": (1250, 2500), "30": (500, 500), None: (1000, 2000)}, 1250, 40)
 check(week, {"15": (800, 800), "3": (2500, 1250), "1.5": (900, 1200)}, 1250, 40)
+
+# Tiny sheets, where exact fits, slivers, the blade and the clamps all come up often.
+for _ in range(150):
+    width = rng.randint(3, 20)
+    sheet = (rng.randint(width, 30), width)
+    blade, hold = rng.randint(width - 1, sheet[0] + 1), rng.randint(1, 4)
+    week = [
+        (f"Joint {n}", rng.randint(1, 20), rng.randint(1, 12), rng.randint(1, 12), rng.choice("36"))
+        for n in range(rng.randint(1, 5))
+    ]
+
+    unfit = [row for row in week if not old_strips(row, sheet, blade, hold)]
+    if unfit:
+        result = run(week, {None: sheet}, blade, hold)
+        assert (result.returncode, result.stdout) == (1, ""), result
+        assert any(result.stderr.startswith(f"plates: {row[0]}: ") for row in unfit), result
+    if cuttable := [row for row in week if row not in unfit]:
+        check(cuttable, {None: sheet}, blade, hold)
+
+# Here the search takes five sheets, so the four of the old strips have to be printed.
+check([("Lap", 4, 6, 4, "3"), ("Tee", 7, 3, 9, "3")], {None: (16, 7)}, 9, 1)
