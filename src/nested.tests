@@ -9,6 +9,12 @@ fn sheet_counts(job: Job, effort: Size = 1_000_000) -> (Int, Int) {
   (before.sheet_count(), lay_out(before, effort).sheet_count())
 }
 
+fn leftover_areas(plan: Plan) -> List<Int> {
+  plan.runs[0].layout.pieces
+    .filter(piece => piece.fate is :leftover)
+    .map(piece => piece.size.area())
+}
+
 test "small plates go in the ends of other plates' strips" {
   expect sheet_counts(job_of([(2, 900, 700), (48, 150, 100)])) == (2, 1)
 }
@@ -34,6 +40,12 @@ test "a few plates leave the rest of the sheet in one large piece" {
   plan = lay_out(uniform.lay_out(job_of([(10, 200, 100), (4, 250, 100)])), effort: 1_000_000)
   expect plan.runs[0].layout.pieces.filter(piece => piece.fate is :leftover)
     == [Piece { size: Rect { length: 1700, width: 1000 } }]
+}
+
+test "of the plans with as many sheets, the one with the largest leftover is kept" {
+  before = uniform.lay_out(job_of([(6, 400, 200), (6, 300, 400)]))
+  expect leftover_areas(lay_out(before, effort: 0)).size > 1
+  expect leftover_areas(lay_out(before)) == [800_000]
 }
 
 test "the largest numbers don't overflow" {
