@@ -27,14 +27,8 @@ proof fn plates_by_exercise(pieces: [Piece], exercises: [Exercise]) {
   if pieces.last() is some(last) {
     earlier = pieces[..pieces.size - 1]
     plates_by_exercise(earlier, exercises)
-    prove every n in 0..exercises.size {
-      area_for(pieces, exercises, n)
-        == area_for(earlier, exercises, n)
-          + if last.fate is :plate(owner) and owner == n { area_of_one(exercises, n) } else { 0 }
-    }
 
     if last.fate is :plate(owner) {
-      prove layout.plate_area(last) == area_of_one(exercises, owner)
       sum_differs_at(
         range_list(0, exercises.size),
         owner,
@@ -55,12 +49,6 @@ proof fn plates_are_those_asked_for(plan: Plan) {
     plate_area_of(run) == positions.sum(n => run.copies * area_for(run.layout.pieces, exercises, n))
   } by {
     plates_by_exercise(run.layout.pieces, exercises)
-    sum_scaled(
-      positions,
-      run.copies,
-      n => area_for(run.layout.pieces, exercises, n),
-      n => run.copies * area_for(run.layout.pieces, exercises, n),
-    )
   }
 
   prove every n in 0..exercises.size {
