@@ -2,7 +2,8 @@
 
 ## Open questions
 - **The old C module wasn't supplied.** The one in legacy/ is written from the spec's one sentence
-  about it. If the school's own lays its strips differently, the "before" figures will differ too.
+  about it. If the school's own lays its strips differently, the "before" figures will differ too,
+  and the models in src/old_layout.tests and test/follow_cuts.py will have to follow it.
 - **What is "the smallest piece that can be held"?** It's taken to be a square: every cut has to
   leave a part under the clamps that measures at least `--hold` both ways. The part that drops may
   be thinner, so a sliver can be trimmed off.
@@ -16,6 +17,9 @@
 4. Each exercise gets exactly its plates, in the right size and thickness.
 5. No steel goes missing: plates and leftovers add up to the sheets' area.
 6. No thickness takes more sheets than the old strips did.
+7. Each thickness is cut from the size of sheet that it was given.
+8. The table doesn't flatter the plan: Before is the old layout's count, and Plates is the area that
+   the exercises asked for.
 
 ## Other rules
 - The old layout cuts its strips across the sheet's shorter side, and fills all but the last of an

@@ -40,14 +40,28 @@ It exits with 1 if the week is invalid or can't be cut, 2 for a wrong option or 
 past the checks unless these hold, but only tested that the proposals do pass:
 - Every cut crosses a whole piece that exists by then, and no piece is used twice.
 - Every cut fits the blade, and leaves a part that's large enough to hold.
-- Each exercise is planned once, on its own thickness, and gets exactly its plates in its size.
+- Each exercise is planned once, on its own thickness, and gets exactly its plates in its size. No
+  other thickness is planned.
 
-**Proved:**
-- Plates and leftovers add up to the sheets' area.
-- No thickness takes more sheets than the old strips. If the search does worse, those are kept.
+**Proved,** from the week and the options as they were read, to each thickness's numbers in the table:
+- Each thickness is planned on its own size of sheet, or on the general one if it has none, and for
+  the blade and hold that were given. A sheet is only reported missing if there's neither.
+- The Plates figure is the area that the exercises asked for. With the Leftovers figure, it adds up
+  to the area of the sheets that are used.
+- The Before figure is the C module's count for the same plates, sheet and shear.
+- No thickness takes more sheets than that. If the search does worse, the old strips are kept.
+  Saved is the difference.
+- No cut is printed until the whole week has been planned.
 
-**Only tested:** reading the week, choosing each thickness's sheet size, the C module's layout being
-a fair one, and printing. test/follow_cuts.py follows the printed cuts and checks every rule again.
+**Only tested:**
+- That the C module lays the strips that NOTES.md describes, wastes no more than they do, and
+  refuses only the plates that they can't give. Nothing checks that as the program runs. Its strips
+  are compared one by one with a plain model's in src/old_layout.tests, and test/follow_cuts.py
+  recounts the Before figure, for very large weeks too.
+- Reading the week and the options, and the exit codes.
+- Turning a plan into text, and adding up the Total row. test/follow_cuts.py follows the printed
+  cuts and checks every rule again.
+- That the search finishes, saves sheets, prefers a large leftover and always gives the same cuts.
 
 The search doesn't promise the fewest sheets possible. It takes up to about a second for each
 thickness of a school's week, and 25 seconds for 20,000 exercises of one thickness.

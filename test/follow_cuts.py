@@ -67,7 +67,7 @@ def old_strips(row, sheet, blade, hold):
 
 
 def old_sheets(rows, sheet, blade, hold):
-    """Counts the sheets of uniform strips in NOTES.md, even for weeks too large for the Stet model."""
+    """Counts the sheets of uniform strips in NOTES.md, even in weeks too large to model."""
     strips = [old_strips(row, sheet, blade, hold) for row in rows]
     strips.sort(key=lambda strip: -strip[0])
     sheets = 0
