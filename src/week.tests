@@ -17,6 +17,19 @@ test "empty rows, and exercises that need no plates, are left out" {
   expect read(header + "Theory,0,,,\n").is_empty()
 }
 
+test "an empty row, or what's in an extra column, doesn't stop the week" {
+  text = each(
+    ",,,,\n{header}Butt,2,150,50,6\n",
+    " \n{header}Butt,2,150,50,6\n",
+    "{header}Butt,2,150,50,6\n \n",
+    "{header},,\nButt,2,150,50,6\n",
+    "exercise,plates,length,width,thickness,Note,note\nButt,2,150,50,6,flat,uphill\n",
+    "exercise,plates,length,width,thickness,note\nButt,2,150,50,6,\n,,,,,bring gloves\n",
+  )
+  size = Rect { length: 150, width: 50 }
+  expect read(text) == [Exercise { name: "Butt", plates: 2, size, thickness: 6 }]
+}
+
 test "every row that's written is read back" (rows: List<(Exercise, Bool)>) {
   var text: Text = header, wanted = List<Exercise>()
   for (drawn, is_needed) in rows {
