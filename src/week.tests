@@ -43,6 +43,59 @@ test "every row that's written is read back" (rows: List<(Exercise, Bool)>) {
   expect read(text) == wanted
 }
 
+type Tiny = Int where 0 <= it <= 7
+
+// Something in a spreadsheet that says nothing about the plates.
+type Clutter =
+  | extra_column(at: Tiny, has_heading: Bool)
+  | empty_row(at: Tiny, commas: Tiny, has_space: Bool)
+  | remark_row(at: Tiny)
+
+// Returns the CSV of these rows, whose first is the header, with the clutter added.
+fn cluttered(take rows: List<List<Text>>, clutter: [Clutter]) -> Text {
+  var is_extra = rows[0].map(_ => false)
+  for item in clutter {
+    :extra_column(at, has_heading) = item else continue
+    column = min(at, is_extra.size)
+    is_extra.insert(column, true)
+    for n, edit row in rows {
+      row.insert(column, if n > 0 or has_heading { "Note" } else { "" })
+    }
+  }
+
+  for item in clutter {
+    :remark_row(at) = item else continue
+    cells: List<Text> = is_extra.map(extra => if extra { "gloves,\nmasks" } else { "" })
+    rows.insert(min(1 + at, rows.size), cells)
+  }
+
+  for item in clutter {
+    :empty_row(at, commas, has_space) = item else continue
+    rows.insert(min(at, rows.size), List.filled(1 + commas, if has_space { " " } else { "" }))
+  }
+
+  var text = ""
+  for row in rows { csv.add_exact_row(edit text, row, ',') }
+  text
+}
+
+fn two_rows(last_width: Str) -> List<List<Text>> {
+  [columns, ["Lap", "3", "100", "40", "1.5"], ["Butt", "2", "150", last_width, "6"]]
+}
+
+test "no empty rows or extra columns change the week" (clutter: List<Clutter>) {
+  expect read(cluttered(two_rows("50"), clutter)) == [
+    Exercise { name: "Lap", plates: 3, size: Rect { length: 100, width: 40 }, thickness: 1.5 },
+    Exercise { name: "Butt", plates: 2, size: Rect { length: 150, width: 50 }, thickness: 6 },
+  ]
+}
+
+test "no empty rows or extra columns hide a mistake, or its line" (clutter: List<Clutter>) {
+  text = cluttered(two_rows("fifty"), clutter)
+  line = 1 + text.cut_text("Butt").0.count("\n")
+  expect problem(text).starts_with("width: ") and problem(text).ends_with("line {line}")
+}
+
 test "a broken row is refused, and doesn't lose or change any plates" {
   row = each("Butt,1,150,50", "Butt,1,150,50,1,5", "\"Butt,1,150,50,6")
   expect problem(header + "Lap,1,100,40,3\n{row}\nTee,1,100,40,3\n").contains("line 3")
@@ -66,6 +119,13 @@ test "a bad cell is refused, with its line and column" {
 test "a file without the columns is refused" {
   expect read("") fails NoHeader {}
   expect problem("exercise,plates,length,width\nButt,1,150,50\n").contains("thickness")
+}
+
+test "a file that has one of the five columns twice is refused" {
+  name = each(columns)
+  again = each(name, " {name.upper_ascii()}")
+  expect problem("exercise,plates,length,width,thickness,{again}\nButt,1,150,50,6,7\n")
+    == "two columns have the same name, on line 1"
 }
 
 test "a lone exercise isn't taken for the header, and lost" {
