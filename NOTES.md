@@ -33,8 +33,9 @@
 - The same week and options always give the same cuts.
 - The blade takes no steel, sheets' edges aren't trimmed, and there are as many sheets as needed.
 - Cuts are numbered from 1 on each sheet. Sheets that are cut alike are listed once.
-- The first line has to name all five columns, even in an empty week, and no column twice.
+- The first row that isn't empty has to name each of the five columns once, even in an empty week.
 - An exercise may have several rows, as for two sizes of plate. Empty rows, rows that need 0 plates
-  and extra columns are ignored.
+  and extra columns are ignored, and so is a row that only has something in an extra column. Any
+  row that isn't empty needs as many cells as the header.
 - Lengths and counts go up to 2,147,483,647, the range of the old module's ints.
 - If any exercise can't be cut, nothing is printed but the reason.
