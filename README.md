@@ -49,9 +49,10 @@ past the checks unless these hold, but only tested that the proposals do pass:
 - The Plates figure is the area that the exercises asked for. With the Leftovers figure, it adds up
   to the area of the sheets that are used.
 - The Before figure is the C module's count for the same plates, sheet and shear.
-- No thickness takes more sheets than that. If the search does worse, the old strips are kept.
-  Saved is the difference.
-- No cut is printed until the whole week has been planned.
+- No thickness takes more sheets than that. The search's plan is chosen unless it does worse, and
+  then the old strips are kept. Saved is the difference.
+- Each chosen plan, and no other, is made into a list of cuts, and the table is made from the same
+  plans. No cut is printed until the whole week has been planned.
 
 **Only tested:**
 - That the C module lays the strips that NOTES.md describes, wastes no more than they do, and
@@ -59,8 +60,8 @@ past the checks unless these hold, but only tested that the proposals do pass:
   are compared one by one with a plain model's in src/old_layout.tests, and test/follow_cuts.py
   recounts the Before figure, for very large weeks too.
 - Reading the week and the options, and the exit codes.
-- Turning a plan into text, and adding up the Total row. test/follow_cuts.py follows the printed
-  cuts and checks every rule again.
+- Turning a plan into text, printing it once, and adding up the Total row. test/follow_cuts.py
+  follows the printed cuts and checks every rule again.
 - That the search finishes, saves sheets, prefers a large leftover and always gives the same cuts.
 
 The search doesn't promise the fewest sheets possible. It takes up to about a second for each

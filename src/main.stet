@@ -74,6 +74,18 @@ fn run(options: Options) {
   claim before io.with_stdout(_) { planner.plan_week returned _ }
   claim never uses Stdout except [io.with_stdout]
 
+  // The cuts are those of the chosen plans, with none left out, and the table is of the same plans.
+  claim before cut_list.text(listed) {
+    last planner.plan_week returned planned and any plans in planned { listed == plans.now }
+  }
+
+  claim if succeeds {
+    last planner.plan_week returned planned
+      and every plans in planned { cut_list.text(plans.now) called }
+  }
+
+  claim before summary.text(shown) { last planner.plan_week returned planned and shown == planned }
+
   shear = Shear { blade: options.blade, hold: options.hold }
   exercises = read_week(options.file)
   comparisons = planner.plan_week(exercises, options.sheets, shear) catch problem {

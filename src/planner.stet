@@ -55,6 +55,12 @@ fn plan_batch(gathered: Batch, sheets: Stock, shear: Shear) -> Comparison {
     last uniform.lay_out returned strips and result.before == strips
   }
 
+  // The search's plan is only passed over if it takes more sheets.
+  claim if succeeds {
+    last nested.lay_out returned proposed
+      and (result.now == proposed or proposed.sheets_used() > result.before.sheets_used())
+  }
+
   thickness = gathered.thickness
   sheet = stock.sheet_for(sheets, thickness) else fail Problem.no_sheet(thickness)
   before = old_plan(Job { batch: gathered, sheet, shear })
