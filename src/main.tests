@@ -111,6 +111,18 @@ test "a wrong answer from the C module exits with 4, and no cuts are printed" wi
   })
 }
 
+test "blank sheets from the C module aren't counted as saved" with scenarios {
+  with_tool(() => {
+    strip = Strip { exercise: 0, depth: 50, pitch: 150, plates: 2 }
+    Legacy.lay_strips.answer_next([
+      StripSheet { strips: [strip], copies: 1 },
+      StripSheet { strips: [], copies: 99 },
+    ])
+    result = run_command("{shear_options} --sheet 2000x1000 week.csv")
+    expect result.stdout == "" and result.exit_code == 4
+  })
+}
+
 test "a wrong command line, or a file that can't be read, exits with 2" with scenarios {
   with_tool(() => {
     for arguments in [
