@@ -33,6 +33,11 @@ pub type Plan { pub readonly job: Job, pub readonly runs: List<Run> }
       == exercise.plates
   }
 
+  // No sheet is used up, or counted, for nothing.
+  claim every run in @runs {
+    any piece in run.layout.pieces { piece.fate is :plate(_) }
+  }
+
 spec fn is_same_shape(a: Rect, b: Rect) -> Bool {
   max(a.length, a.width) == max(b.length, b.width)
     and min(a.length, a.width) == min(b.length, b.width)
