@@ -42,6 +42,7 @@ past the checks unless these hold, but only tested that the proposals do pass:
 - Every cut fits the blade, and leaves a part that's large enough to hold.
 - Each exercise is planned once, on its own thickness, and gets exactly its plates in its size. No
   other thickness is planned.
+- Every sheet that's counted, before or now, gives at least one plate.
 
 **Proved,** from the week and the options as they were read, to each thickness's numbers in the table:
 - Each thickness is planned on its own size of sheet, or on the general one if it has none, and for

@@ -53,7 +53,7 @@ fn plates_made(runs: [Run], exercise: Size) -> Int {
   runs.sum(run => run.copies * run.layout.pieces.count(piece => piece.fate == :plate(exercise)))
 }
 
-pub type WrongPlan = wrong_shop | wrong_size | wrong_count
+pub type WrongPlan = wrong_shop | wrong_size | wrong_count | blank_sheet
 
 pub fn Plan.checked(job: Job, take runs: List<Run>) -> Plan {
   claim if succeeds { result.job == job }
@@ -69,6 +69,10 @@ pub fn Plan.checked(job: Job, take runs: List<Run>) -> Plan {
 
   for n, exercise in exercises {
     if plates_made(runs, n) != exercise.plates { fail WrongPlan.wrong_count }
+  }
+
+  if not runs.all(run => run.layout.pieces.any(piece => piece.fate is :plate(_))) {
+    fail WrongPlan.blank_sheet
   }
 
   Plan { job, runs }
