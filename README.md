@@ -46,7 +46,9 @@ past the checks unless these hold, but only tested that the proposals do pass:
 
 **Proved,** from the week and the options as they were read, to each thickness's numbers in the table:
 - Each thickness is planned on its own size of sheet, or on the general one if it has none, and for
-  the blade and hold that were given. A sheet is only reported missing if there's neither.
+  the blade and hold that were given. A sheet is only reported missing for a thickness of the week
+  that has neither.
+- An exercise is only said not to fit if the C module refused it, on that thickness's sheet.
 - The Plates figure is the area that the exercises asked for. With the Leftovers figure, it adds up
   to the area of the sheets that are used.
 - The Before figure is the C module's count for the same plates, sheet and shear.

@@ -30,6 +30,13 @@ fn old_plan(job: Job) -> Plan {
   claim if succeeds { result.job == job }
   claim never fails :no_sheet(_)
 
+  // The exercise that's blamed is the one that the old module refused.
+  claim if fails :unfit(exercise, sheet) {
+    sheet == job.sheet and any uniform.lay_out failed Unfit(unfit) {
+      job.batch.exercises.get(unfit.order) == exercise
+    }
+  }
+
   uniform.lay_out(job) catch e {
     fail match e {
       Unfit(unfit) => Problem.unfit(
@@ -48,7 +55,13 @@ fn plan_batch(gathered: Batch, sheets: Stock, shear: Shear) -> Comparison {
       and stock.is_sheet_for(sheets, gathered.thickness, result.now.job.sheet)
   }
 
-  claim if fails :no_sheet(missing) { not stock.has_sheet_for(sheets, missing) }
+  claim if fails :no_sheet(missing) {
+    missing == gathered.thickness and not stock.has_sheet_for(sheets, missing)
+  }
+
+  claim if fails :unfit(exercise, sheet) {
+    gathered.exercises.has(exercise) and stock.is_sheet_for(sheets, gathered.thickness, sheet)
+  }
 
   // What it's compared with is the old module's plan.
   claim if succeeds {
@@ -91,7 +104,15 @@ pub fn plan_week(exercises: [Exercise], sheets: Stock, shear: Shear) -> List<Com
     }
   }
 
-  claim if fails :no_sheet(thickness) { not stock.has_sheet_for(sheets, thickness) }
+  // A refusal is about something that the week asks for.
+  claim if fails :no_sheet(thickness) {
+    not stock.has_sheet_for(sheets, thickness)
+      and any exercise in exercises { exercise.thickness == thickness }
+  }
+
+  claim if fails :unfit(exercise, sheet) {
+    exercises.has(exercise) and stock.is_sheet_for(sheets, exercise.thickness, sheet)
+  }
 
   batches = batch.gather(exercises) catch WronglyGathered(_) { fail Problem.old_module_is_wrong }
   var comparisons = List<Comparison>()

@@ -1,6 +1,6 @@
 // The old module's plan of uniform strips, which is held to the same rules as any other.
 import ./layout { Layout, Refusal }
-import ./legacy { Legacy, Order }
+import ./legacy { Legacy, Order, Unfit }
 import ./plan { Job, Plan, Run }
 
 pub fn lay_out(job: Job) -> Plan {
@@ -19,6 +19,11 @@ pub fn lay_out(job: Job) -> Plan {
   claim if succeeds {
     last Legacy.lay_strips returned laid
       and result.sheets_used() == laid.sum(alike => Int(alike.copies))
+  }
+
+  // Only the old module can refuse an exercise.
+  claim if fails Unfit(unfit) {
+    any Legacy.lay_strips failed refused { refused == unfit }
   }
 
   orders =
