@@ -104,6 +104,15 @@ pub fn plan_week(exercises: [Exercise], sheets: Stock, shear: Shear) -> List<Com
     }
   }
 
+  // What `plan_batch` chose, or `old_plan` refused, is passed on as it is.
+  claim if succeeds {
+    every plans in result {
+      any plan_batch returned chosen { plans == chosen }
+    }
+  }
+
+  claim if fails :unfit(exercise, sheet) { old_plan failed :unfit(exercise, sheet) }
+
   // A refusal is about something that the week asks for.
   claim if fails :no_sheet(thickness) {
     not stock.has_sheet_for(sheets, thickness)
