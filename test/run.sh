@@ -18,3 +18,9 @@ code=0
 plates week.csv > /dev/full 2> err || code=$?
 [ "$code" -eq 3 ]
 grep -q 'the output is incomplete' err
+
+# These cuts are more than a pipe holds, so its reader is gone before they've all been written.
+printf 'exercise,plates,length,width,thickness\nShim,5000,40,5,6\n' > shims.csv
+{ plates shims.csv 2> err || echo $? > code; } | head -n 1 > out
+[ "$(cat code)" -eq 141 ]
+[ ! -s err ]
