@@ -61,13 +61,15 @@ past the checks unless these hold, but only tested that the proposals do pass:
 
 **Only tested:**
 - That the C module lays the strips that NOTES.md describes, wastes no more than they do, and
-  refuses only the plates that they can't give. Nothing checks that as the program runs. Its strips
-  are compared one by one with a plain model's in src/old_layout.tests, and test/follow_cuts.py
-  recounts the Before figure, for very large weeks too.
+  refuses only the plates that they can't give. As the program runs, a half-empty sheet or a wrong
+  refusal would go unnoticed. Its strips are compared one by one with a plain model's in
+  src/old_layout.tests, and test/follow_cuts.py recounts the Before figure, even for huge weeks.
 - Reading the week and the options, and the exit codes.
-- Turning a plan into text, printing it once, and adding up the Total row. test/follow_cuts.py
-  follows the printed cuts and checks every rule again.
+- Turning the plans and their figures into text, printing each once, and adding up the Total row.
+  test/follow_cuts.py follows the printed cuts and checks every rule again.
 - That the search finishes, saves sheets, prefers a large leftover and always gives the same cuts.
 
 The search doesn't promise the fewest sheets possible. It takes up to about a second for each
-thickness of a school's week, and 25 seconds for 20,000 exercises of one thickness.
+thickness of a school's week. Beyond about 1,000 exercises of one thickness, the time grows with the
+square of their number: 20,000 take 25 seconds with up to 5 plates each, and 6 minutes with up to
+500. Memory grows by about 500 bytes for each cut that's listed, without a limit.
