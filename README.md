@@ -34,7 +34,7 @@ and 3b stays under the clamps. A finished piece is marked `for` its exercise, or
 It exits with 1 if the week is invalid or can't be cut, 2 for a wrong option or an unreadable file,
 3 if output was lost, and 4 if the C module's answer fails a check. If the module crashes or returns
 a number that's out of range, or the search breaks a rule, it prints no cuts and exits with 101. A
-closed pipe, as with `| head`, ends it quietly with 141.
+pipe that's closed before all the output is written ends it quietly with 141.
 
 ## What's proved, checked and tested
 

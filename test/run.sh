@@ -19,8 +19,17 @@ plates week.csv > /dev/full 2> err || code=$?
 [ "$code" -eq 3 ]
 grep -q 'the output is incomplete' err
 
-# These cuts are more than a pipe holds, so its reader is gone before they've all been written.
+# The reader is gone before the program starts. With `| head`, the program could finish first, since
+# the runtime enlarges a pipe to hold what it writes.
+mkfifo pipe
+true < pipe &
+exec 3> pipe
+wait
+
 printf 'exercise,plates,length,width,thickness\nShim,5000,40,5,6\n' > shims.csv
-{ plates shims.csv 2> err || echo $? > code; } | head -n 1 > out
-[ "$(cat code)" -eq 141 ]
-[ ! -s err ]
+for file in week.csv shims.csv; do
+  code=0
+  plates "$file" >&3 2> err || code=$?
+  [ "$code" -eq 141 ]
+  [ ! -s err ]
+done
