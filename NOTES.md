@@ -1,48 +1,60 @@
 # Notes
 
 ## Open questions
-- **The old C module wasn't supplied.** The one in legacy/ is written from the spec's one sentence
-  about it. If the school's own lays its strips differently, the "before" figures will differ too,
-  and the models in src/old_layout.tests and test/follow_cuts.py will have to follow it.
-- **What is "the smallest piece that can be held"?** It's taken to be a square: every cut has to
-  leave a part under the clamps that measures at least `--hold` both ways. The part that drops may
-  be thinner, so a sliver can be trimmed off.
-- **May a plate be turned?** It may. If a bend test needs the rolling direction, the plan doesn't
-  keep it.
-- **Should a plate that the old strips can't give be planned anyway?** It's refused, since there'd
-  be no Before to compare with. That only matters on a bar that's narrower than twice the hold:
-  with a hold of 40, a 60 bar would give a 50 x 30 plate if it were first trimmed to 50. The
-  alternative is to plan it, and leave Before blank.
-- **Should there be a largest sheet?** The spec gives none, so none is enforced. Every cut of a
-  sheet is listed, so two billion plates on a sheet that's kilometers long use up all the memory
-  in place of being refused. A full 2000 x 1000 sheet of 1 mm squares takes 1 GB.
+- **What if the rack comes to more than 2,147,483,647 pieces of one size?** A row can't say more
+  than that, but rows add up, and next week's rack has one row for each size. The true count is
+  written, so that no offcut is lost, and that row has to be split by hand before it's read again.
 
 ## Rules that must always hold
 1. Every cut goes right across a piece that's really there, and no piece is used twice.
 2. No cut is longer than the blade.
 3. Nobody is asked to cut a piece that's too small to hold.
 4. Each exercise gets exactly its plates, in the right size and thickness.
-5. No steel goes missing: plates and leftovers add up to the sheets' area.
+5. No steel goes missing: plates and leftovers add up to the area of the sheets and offcuts used.
 6. No thickness takes more sheets than the old strips did.
-7. Each thickness is cut from the size of sheet that it was given.
+7. Each thickness is cut from the size of sheet that it was given, and from its own offcuts.
 8. The table doesn't flatter the plan: Before is the old layout's count, with no blank sheets, and
    Plates is the area that the exercises asked for.
+9. No offcut is invented, lost or used twice: the next rack is exactly the old one, less the offcuts
+   used, plus the pieces marked `to rack`.
+10. A rack never costs a sheet: no thickness takes more new sheets than it would without one.
+11. No plate comes from a new sheet while an untouched offcut could give it in two cuts or fewer.
+12. Next week's rack is replaced whole, only after the whole list is printed, and never over the
+    rack or the week that was read.
+
+Rules 1 to 4 hold for offcuts as they do for sheets.
 
 ## Other rules
+- The smallest piece that can be held is a square: every cut leaves a part under the clamps that
+  measures at least `--hold` both ways. The part that drops may be thinner.
+- A plate may be turned, so the rolling direction isn't kept.
+- The old module is the one in legacy/, which was written from the spec's one sentence about it.
 - The old layout cuts its strips across the sheet's shorter side, and fills all but the last of an
   exercise's strips. Each exercise's plates are turned whichever way takes less of the sheet's
   length, and on a tie their `length` lies along it. The strips are laid deepest first, and then in
   the week's order, each on the first sheet that has room for it.
-- A plate is refused if such a strip can't give it. No other cuts could either, except on the narrow
-  bars of the question above.
+- A plate is refused if such a strip can't give it, even if an offcut could. So a bar that's
+  narrower than twice the hold may be refused a plate that nested cuts could give.
+- A week that's refused without a rack is refused with one. A thickness that's only on the rack
+  needs no sheet size, and gets no row in the table.
 - Where the search and the old strips take as many sheets, the search's cuts are printed.
-- Of the plans with the fewest sheets, the search prefers the one with the largest single leftover.
-- The same week and options always give the same cuts.
+- The search prefers the fewest new sheets, then the most plate area from offcuts, then using the
+  least area of offcuts, then the largest single leftover.
+- An offcut that the shear can't cut is no error. Only offcuts that give a plate are used, and this
+  week's leftovers aren't offcuts until next week.
+- The same week, rack and options always give the same cuts.
 - The blade takes no steel, sheets' edges aren't trimmed, and there are as many sheets as needed.
-- Cuts are numbered from 1 on each sheet. Sheets that are cut alike are listed once.
+  There's no largest sheet.
+- Cuts are numbered from 1 on each sheet or offcut. Those that are cut alike are listed once.
+- Each thickness's offcuts come before its sheets, longest first, then widest, with the longer side
+  as the length. They're numbered apart from the sheets.
 - The first row that isn't empty has to name each of the five columns once, even in an empty week.
 - An exercise may have several rows, as for two sizes of plate. Empty rows, rows that need 0 plates
   and extra columns are ignored, and so is a row that only has something in an extra column. Any
   row that isn't empty needs as many cells as the header.
+- The rack's header, numbers, empty rows, rows of 0 and extra columns follow the week's rules. Its
+  rows of one thickness and size, either way round, add up.
+- Next week's rack has every untouched offcut, however small and of any thickness. It has one row
+  for each thickness and size, longer side first, ordered thinnest, then longest, then widest.
 - Lengths and counts go up to 2,147,483,647, the range of the old module's ints.
 - If any exercise can't be cut, nothing is printed but the reason.
