@@ -117,7 +117,7 @@ test "a bad cell is refused, with its line and column" {
 }
 
 test "a file without the columns is refused" {
-  expect read("") fails NoHeader {}
+  expect read("") fails spreadsheet.NoHeader {}
   expect problem("exercise,plates,length,width\nButt,1,150,50\n").contains("thickness")
 }
 

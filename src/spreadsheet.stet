@@ -1,0 +1,71 @@
+// Reads the rows of a CSV file as people keep one, with empty rows and columns of their own.
+import csv
+
+pub data NoHeader {}
+
+NoHeader is Shown {
+  fn text(self) -> Text { "the file is empty" }
+}
+
+pub type NoColumn { name: Text }
+
+NoColumn is Shown {
+  fn text(self) -> Text { "the first line has no column named {@name}" }
+}
+
+// Moves to the next row that has anything in it, and returns false if there's none.
+fn next_filled_row(edit reader: csv.Reader) -> Bool {
+  while reader.next() {
+    if not are_blank(reader.row) { return true }
+  }
+
+  false
+}
+
+fn are_blank(cells: [Text]) -> Bool { cells.all(cell => cell.is_blank()) }
+
+// Returns where each of `columns` is in the header, which is the reader's current row.
+fn find_columns(reader: csv.Reader, columns: [Text]) -> List<Size> {
+  names = reader.row.map(name => name.trim().lower_ascii())
+  columns.map(name => {
+    if names.count(other => other == name) > 1 {
+      fail csv.ParseError { line: reader.line, kind: :duplicate_column }
+    }
+
+    names.find(name) else fail NoColumn { name }
+  })
+}
+
+// One row's cells, in the order of `columns`.
+pub type Cells { columns: [Text], cells: List<Text>, line: Size }
+
+// The cells get a header of their own, since csv would refuse the file's if it repeated an extra
+// column.
+pub fn Cells.decode<T: csv.Csv + Owned>(self) -> T {
+  var text = ""
+  csv.add_exact_row(edit text, @columns, ',')
+  csv.add_exact_row(edit text, @cells, ',')
+  var reader = csv.named_reader(text, ',')
+  if not reader.next() { panic("a row was written below the header") }
+  reader.decode<T>(csv.RecordOptions { trim_cells: true }) catch e {
+    fail csv.RecordError { ..e, line: @line }
+  }
+}
+
+// Passes on each row below the header that has anything in one of `columns`.
+pub fn each_row<E>(text: Str, columns: [Text], handle: fn(Cells) fails E) {
+  var reader = csv.reader(text, ',')
+  if not next_filled_row(edit reader) { fail NoHeader {} }
+  positions = find_columns(reader, columns)
+  cells_per_row = reader.row.size
+
+  while next_filled_row(edit reader) {
+    // A comma too many or too few would put a number in the wrong column.
+    if reader.row.size != cells_per_row {
+      fail csv.ParseError { line: reader.line, kind: :wrong_cell_count }
+    }
+
+    cells = positions.map(at => reader.row[at])
+    if not are_blank(cells) { handle(Cells { columns, cells, line: reader.line }) }
+  }
+}
