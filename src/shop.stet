@@ -20,6 +20,12 @@ pub fn Rect.area(self) -> Int { @length * @width }
 
 pub fn Rect.turned(self) -> Rect { Rect { length: @width, width: @length } }
 
+pub fn Rect.longer_side_first(self) -> Rect {
+  claim result.length == max(@length, @width) and result.width == min(@length, @width)
+
+  if @length >= @width { self } else { @turned() }
+}
+
 pub fn Rect.along(self, side: Side) -> Mm {
   match side {
     :length => @length

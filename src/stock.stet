@@ -55,5 +55,5 @@ pub fn sheet_for(stock: Stock, thickness: Thickness) -> Rect? {
 
   sheet = try (stock.first_where(sheet => sheet.thickness == thickness)
     else stock.first_where(sheet => sheet.thickness is none))
-  if sheet.size.length >= sheet.size.width { sheet.size } else { sheet.size.turned() }
+  sheet.size.longer_side_first()
 }

@@ -23,7 +23,7 @@ pub spec fn area_asked_for(exercises: [Exercise]) -> Int {
 }
 
 type Name = Text where not it.is_blank(), "can't be blank"
-type CountOrZero = Int where 0 <= it <= 2_147_483_647
+pub type CountOrZero = Int where 0 <= it <= 2_147_483_647
 
 const columns: List<Text> = ["exercise", "plates", "length", "width", "thickness"]
 
