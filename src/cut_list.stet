@@ -1,27 +1,27 @@
 // The numbered cuts that the operator follows.
 import unicode
-import ./layout { Layout }
-import ./plan { Plan }
+import ./plan { Plan, Run, Source }
 import ./week { Exercise, thickness_text }
 
 // Cut 7 makes 7a, which drops, and 7b, which is held.
-fn label(piece: Size) -> Text {
-  if piece == 0 { return "sheet" }
+fn label(source: Source, piece: Size) -> Text {
+  if piece == 0 { return source.name }
   "{(piece + 1) / 2}{if piece % 2 == 1 { "a" } else { "b" }}"
 }
 
-fn describe(layout: Layout, piece: Size, exercises: [Exercise]) -> Text {
-  named = "{label(piece)} {layout.pieces[piece].size}"
-  match layout.pieces[piece].fate {
+fn describe(run: Run, piece: Size, exercises: [Exercise]) -> Text {
+  named = "{label(run.source, piece)} {run.layout.pieces[piece].size}"
+  match run.layout.pieces[piece].fate {
     :divided(_) => named
     :leftover => "{named} leftover"
     :plate(exercise) => "{named} for {exercises[exercise].name}"
   }
 }
 
-fn cuts_text(layout: Layout, exercises: [Exercise]) -> Text {
+fn cuts_text(run: Run, exercises: [Exercise]) -> Text {
+  layout = run.layout
   if layout.cuts.is_empty() {
-    return unicode.format_table([["No cuts: {describe(layout, 0, exercises)}"]], [])
+    return unicode.format_table([["No cuts: {describe(run, 0, exercises)}"]], [])
   }
 
   var rows: List<List<Text>> = [["Cut", "Piece", "Gauge", "Across", "Drops", "Held"]]
@@ -29,38 +29,47 @@ fn cuts_text(layout: Layout, exercises: [Exercise]) -> Text {
     dropped = layout.pieces[2 * n + 1].size
     rows.push([
       "{n + 1}",
-      "{label(cut.piece)} {layout.pieces[cut.piece].size}",
+      "{label(run.source, cut.piece)} {layout.pieces[cut.piece].size}",
       "{dropped.along(cut.side)}",
       "{dropped.along(cut.side.other())}",
-      describe(layout, 2 * n + 1, exercises),
-      describe(layout, 2 * n + 2, exercises),
+      describe(run, 2 * n + 1, exercises),
+      describe(run, 2 * n + 2, exercises),
     ])
   }
 
   unicode.format_table(rows, [:right, :left, :right, :right])
 }
 
-pub fn text(plan: Plan) -> Text {
+// Lists the plan's sheets, or its offcuts, which are numbered separately.
+fn source_text(plan: Plan, source: Source) -> Text {
+  longest_first = List.filled_by(plan.runs.size, at => at).sorted_by(at => {
+    (-plan.runs[at].layout.sheet.length, -plan.runs[at].layout.sheet.width)
+  })
+
   // Two runs are cut alike if an exercise has two rows of one size.
-  var copies_by_cuts = Map<Text, Int>()
-  for run in plan.runs {
-    copies_by_cuts.get_or_insert(cuts_text(run.layout, plan.job.batch.exercises), 0) += run.copies
+  var copies_by_cuts = Map<Text, Int>(), total = 0
+  for at in longest_first {
+    run = plan.runs[at]
+    if run.source != source { continue }
+    copies_by_cuts.get_or_insert(cuts_text(run, plan.job.batch.exercises), 0) += run.copies
+    total += run.copies
   }
 
-  var output = "", sheets_done = 0
-  total = plan.sheet_count()
+  var output = "", done = 0
   for cuts, copies in copies_by_cuts {
-    sheets = if copies == 1 {
-      "sheet {sheets_done + 1} of {total}"
+    numbers = if copies == 1 {
+      "{source.name} {done + 1} of {total}"
     } else {
-      "sheets {sheets_done + 1} to {sheets_done + copies} of {total}, cut alike"
+      "{source.name}s {done + 1} to {done + copies} of {total}, cut alike"
     }
 
-    output.add("{thickness_text(plan.job.batch.thickness)}, {sheets}\n")
+    output.add("{thickness_text(plan.job.batch.thickness)}, {numbers}\n")
     output.add(cuts)
     output.add("\n")
-    sheets_done += copies
+    done += copies
   }
 
   output
 }
+
+pub fn text(plan: Plan) -> Text { source_text(plan, :offcut) + source_text(plan, :sheet) }

@@ -1,5 +1,5 @@
-// All the sheets for one thickness. Layouts are checked against the exercises before they become a
-// Plan, so neither the old module nor the search has to be trusted.
+// All the sheets and offcuts for one thickness. Layouts are checked against the exercises before
+// they become a Plan, so neither the old module nor the search has to be trusted.
 part proofs/plan
 
 import ./batch { Batch }
@@ -10,12 +10,26 @@ import ./week { Count, Exercise }
 // What there is to cut, from what, and on which shear.
 pub data Job { batch: Batch, sheet: Rect, shear: Shear }
 
-// Several sheets that are cut alike.
-pub data Run { layout: Layout, copies: Count }
+// Whether steel is a new sheet, or comes from the rack.
+pub type Source = sheet | offcut
+
+// Several sheets, or offcuts, that are cut alike.
+pub data Run { layout: Layout, copies: Count, source: Source = :sheet }
+
+fn Run.new_sheets(self) -> Int {
+  if @source is :sheet { @copies } else { 0 }
+}
+
+spec fn Run.offcut_area(self) -> Int {
+  if @source is :offcut { @copies * (@layout.sheet.length * @layout.sheet.width) } else { 0 }
+}
 
 pub type Plan { pub readonly job: Job, pub readonly runs: List<Run> }
   claim every run in @runs {
-    run.layout.sheet == @job.sheet and run.layout.shear == @job.shear
+    run.layout.shear == @job.shear and match run.source {
+      :sheet => run.layout.sheet == @job.sheet
+      :offcut => run.layout.sheet.length >= run.layout.sheet.width
+    }
   }
 
   // Each plate belongs to an exercise, and is of its size.
@@ -33,7 +47,7 @@ pub type Plan { pub readonly job: Job, pub readonly runs: List<Run> }
       == exercise.plates
   }
 
-  // No sheet is used up, or counted, for nothing.
+  // No sheet or offcut is used up, or counted, for nothing.
   claim every run in @runs {
     any piece in run.layout.pieces { piece.fate is :plate(_) }
   }
@@ -41,6 +55,11 @@ pub type Plan { pub readonly job: Job, pub readonly runs: List<Run> }
 spec fn is_same_shape(a: Rect, b: Rect) -> Bool {
   max(a.length, a.width) == max(b.length, b.width)
     and min(a.length, a.width) == min(b.length, b.width)
+}
+
+fn is_for_shop(run: Run, job: Job) -> Bool {
+  steel = if run.source is :sheet { job.sheet } else { run.layout.sheet.longer_side_first() }
+  run.layout.sheet == steel and run.layout.shear == job.shear
 }
 
 fn is_right_size(piece: Piece, exercises: [Exercise]) -> Bool {
@@ -58,9 +77,7 @@ pub type WrongPlan = wrong_shop | wrong_size | wrong_count | blank_sheet
 pub fn Plan.checked(job: Job, take runs: List<Run>) -> Plan {
   claim if succeeds { result.job == job }
 
-  if not runs.all(run => run.layout.sheet == job.sheet and run.layout.shear == job.shear) {
-    fail WrongPlan.wrong_shop
-  }
+  if not runs.all(run => is_for_shop(run, job)) { fail WrongPlan.wrong_shop }
 
   exercises = job.batch.exercises
   if not runs.all(run => run.layout.pieces.all(piece => is_right_size(piece, exercises))) {
@@ -78,29 +95,36 @@ pub fn Plan.checked(job: Job, take runs: List<Run>) -> Plan {
   Plan { job, runs }
 }
 
-pub spec fn Plan.sheets_used(self) -> Int { @runs.sum(run => Int(run.copies)) }
+pub spec fn Plan.sheets_used(self) -> Int {
+  @runs.sum(run => if run.source == :sheet { Int(run.copies) } else { 0 })
+}
 
-pub fn Plan.sheet_count(self) -> Int { @runs.sum(run => Int(run.copies)) }
+pub spec fn Plan.offcut_area_used(self) -> Int { @runs.sum(run => run.offcut_area()) }
+
+pub fn Plan.sheet_count(self) -> Int { @runs.sum(run => run.new_sheets()) }
 
 // In square millimeters.
-pub data Areas { plates: i128, leftovers: i128, sheets: i128 }
+pub data Areas { plates: i128, leftovers: i128, sheets: i128, offcuts: i128 }
 
 pub fn Plan.areas(self) -> Areas {
   claim result.plates == week.area_asked_for(@job.batch.exercises)
-  claim result.plates + result.leftovers == result.sheets
+  claim result.plates + result.leftovers == result.sheets + result.offcuts
   claim result.sheets == @sheets_used() * @job.sheet.length * @job.sheet.width
+  claim result.offcuts == @offcut_area_used()
 
   proof plates_are_those_asked_for(self)
-  var plates: i128 = 0, leftovers: i128 = 0
+  var plates: i128 = 0, leftovers: i128 = 0, offcuts: i128 = 0
   for at, run in @runs {
     invariant plates == @runs[..at].sum(done => plate_area_of(done))
+    invariant offcuts == @runs[..at].sum(done => done.offcut_area())
     invariant plates + leftovers
-      == @runs[..at].sum(each_run => Int(each_run.copies)) * @job.sheet.area()
+      == @runs[..at].sum(done => done.new_sheets()) * @job.sheet.area() + offcuts
 
     (in_plates, in_leftovers) = run.layout.areas()
     plates += i128(run.copies) * in_plates
     leftovers += i128(run.copies) * in_leftovers
+    if run.source is :offcut { offcuts += i128(run.copies) * run.layout.sheet.area() }
   }
 
-  Areas { plates, leftovers, sheets: i128(@sheet_count()) * @job.sheet.area() }
+  Areas { plates, leftovers, sheets: i128(@sheet_count()) * @job.sheet.area(), offcuts }
 }

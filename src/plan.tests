@@ -18,7 +18,7 @@ test "the right plates make a plan, whichever way they're turned" {
   size = each(Rect { length: 300, width: 100 }, Rect { length: 100, width: 300 })
   plan = Plan.checked(job_for(3, size), three_sheets())
   expect plan.sheet_count() == 3
-  expect plan.areas() == Areas { plates: 90_000, leftovers: 60_000, sheets: 150_000 }
+  expect plan.areas() == Areas { plates: 90_000, leftovers: 60_000, sheets: 150_000, offcuts: 0 }
 }
 
 test "a plate too many or too few is refused" {
@@ -39,4 +39,30 @@ test "a layout for another sheet or shear is refused" {
   other =
     each(Job { ..job, sheet: sheet.turned() }, Job { ..job, shear: Shear { blade: 99, hold: 40 } })
   expect Plan.checked(other, three_sheets()) fails :wrong_shop
+}
+
+// Two offcuts, which each give one plate of 300 x 100.
+fn two_offcuts(size: Rect, on_shear: Shear = shear) -> List<Run> {
+  var layout = Layout.new(on_shear, size)
+  (plate, _) = layout.cut(0, if size.width == 100 { :length } else { :width }, 300)
+  layout.keep_as_plate(plate, 0)
+  [Run { layout, copies: 2, source: :offcut }]
+}
+
+test "offcuts and sheets give the plates together, and are counted apart" {
+  runs = two_offcuts(Rect { length: 350, width: 100 }) + three_sheets()
+  size = Rect { length: 300, width: 100 }
+  plan = Plan.checked(job_for(5, size), runs)
+  expect plan.sheet_count() == 3
+  expect plan.areas()
+    == Areas { plates: 150_000, leftovers: 70_000, sheets: 150_000, offcuts: 70_000 }
+  expect Plan.checked(job_for(3, size), runs) fails :wrong_count
+}
+
+test "an offcut for another shear, or with its shorter side as its length, is refused" {
+  runs = each(
+    two_offcuts(Rect { length: 350, width: 100 }, Shear { blade: 1000, hold: 1 }),
+    two_offcuts(Rect { length: 100, width: 350 }),
+  )
+  expect Plan.checked(job_for(2, Rect { length: 300, width: 100 }), runs) fails :wrong_shop
 }

@@ -13,7 +13,7 @@ fn figures(plans: Comparison) -> List<i128> {
     and saved >= 0
     and in_plates == week.area_asked_for(job.batch.exercises)
     and in_sheets == sheets_now * job.sheet.length * job.sheet.width
-    and in_plates + in_leftovers == in_sheets
+    and in_plates + in_leftovers == in_sheets + plans.now.offcut_area_used()
 
   before = plans.before.sheet_count()
   now = plans.now.sheet_count()

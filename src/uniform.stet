@@ -21,6 +21,10 @@ pub fn lay_out(job: Job) -> Plan {
       and result.sheets_used() == laid.sum(alike => Int(alike.copies))
   }
 
+  claim if succeeds {
+    every run in result.runs { run.source == :sheet }
+  }
+
   // Only the old module can refuse an exercise.
   claim if fails Unfit(unfit) {
     any Legacy.lay_strips failed refused { refused == unfit }
