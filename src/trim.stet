@@ -1,0 +1,62 @@
+// Takes the plates that offcuts give off a plan's sheets. That can never take more sheets, whereas
+// a new search for fewer plates might.
+import ./layout { Layout }
+import ./plan { Plan, Run }
+import ./week { Count }
+
+// Makes just those of the layout's cuts that lead to a plate for which `is_needed` is set.
+fn recut(whole: Layout, take is_needed: List<Bool>) -> Layout {
+  for n, cut in reverse whole.cuts {
+    is_needed[cut.piece] = is_needed[2 * n + 1] or is_needed[2 * n + 2]
+  }
+
+  var trimmed = Layout.new(whole.shear, whole.sheet)
+  var new_position = List.filled(whole.pieces.size, Size(0))
+  for n, cut in whole.cuts {
+    if not is_needed[cut.piece] { continue }
+    gauge = whole.pieces[2 * n + 1].size.along(cut.side)
+    (dropped, held) = trimmed.cut(new_position[cut.piece], cut.side, gauge)
+    new_position[2 * n + 1] = dropped
+    new_position[2 * n + 2] = held
+  }
+
+  for at, piece in whole.pieces {
+    if is_needed[at] and piece.fate is :plate(exercise) {
+      trimmed.keep_as_plate(new_position[at], exercise)
+    }
+  }
+
+  trimmed
+}
+
+// Cuts up to `most` sheets alike, for those of the layout's plates that are still wanted, and takes
+// the plates off `wanted`. Returns none if it has no such plates.
+fn next_run(whole: Layout, most: Count, edit wanted: [Int]) -> Run? {
+  var made = Map<Size, Int>(), is_needed = List.filled(whole.pieces.size, false)
+  for at, piece in whole.pieces {
+    if piece.fate is :plate(exercise) and (made.get(exercise) else 0) < wanted[exercise] {
+      made.increment(exercise)
+      is_needed[at] = true
+    }
+  }
+
+  copies = min(most, try made.map((exercise, plates) => wanted[exercise] / plates).min())
+  for exercise, plates in made { wanted[exercise] -= copies * plates }
+  Run { layout: recut(whole, is_needed), copies }
+}
+
+// Returns the plan's sheets with only `wanted` plates of each exercise. The first are the ones that
+// stay, so that the last sheets are the ones that are saved.
+pub fn sheets_for(plan: Plan, take wanted: List<Int>) -> List<Run> {
+  var trimmed = List<Run>()
+  for run in plan.runs {
+    var sheets_left = Int(run.copies)
+    while Count.of(sheets_left) is some(most) {
+      alike = next_run(run.layout, most, edit wanted) else break
+      sheets_left -= alike.copies
+      trimmed.push(alike)
+    }
+  }
+
+  trimmed
+}
