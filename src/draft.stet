@@ -1,9 +1,8 @@
-// The search within one sheet. A Draft tracks only the free pieces, so that it's cheap to make
-// thousands. The best is kept as a Pattern, which can be replayed as a Layout.
+// The search within one sheet or offcut. A Draft tracks only the free pieces, so that it's cheap to
+// make thousands. The best is kept as a Pattern, which can be replayed as a Layout.
 import random
 import ./layout { Layout }
-import ./plan { Job }
-import ./shop { Mm, Rect, Side }
+import ./shop { Mm, Rect, Shear, Side }
 import ./strip { Strip }
 import ./week { Count }
 
@@ -16,7 +15,7 @@ type Move = strip(Side, Strip) | divide(Side, Mm) | leave
 pub data Demand { size: Rect, wanted: Int, price: F64 }
 
 type Draft {
-  job: read Job,
+  shear: Shear,
   demands: List<Demand>,
   free: List<Rect>,  // The last is filled next.
   moves: List<Move> = [],
@@ -26,16 +25,19 @@ type Draft {
 
 // `made` has each exercise that's on the sheet, and its number of plates there.
 pub type Pattern {
+  shear: Shear,
+  pub readonly sheet: Rect,
   moves: List<Move>,
   pub readonly made: List<(Size, Count)>,
+  pub readonly worth: F64,
   pub readonly largest_leftover: Int,
 }
 
 // The share of a strip's end that other plates are expected to fill.
 const end_credit = 0.7
 
-fn Draft.new(job: Job, demands: [Demand]) -> Draft {
-  Draft { job, demands: copy demands, free: [job.sheet] }
+fn Draft.new(shear: Shear, sheet: Rect, demands: [Demand]) -> Draft {
+  Draft { shear, demands: copy demands, free: [sheet] }
 }
 
 // Adds what's left of a piece when `used` is taken off its `side`, if anything is.
@@ -67,9 +69,9 @@ fn Draft.strip_of(self, exercise: Size, plate: Rect, piece: Rect, side: Side) ->
   depth = plate.along(side)
   pitch = plate.along(side.other())
   if depth > piece.along(side) or pitch > piece.along(side.other()) { return none }
-  if depth < piece.along(side) and not @job.shear.can_cut(piece, side, depth) { return none }
+  if depth < piece.along(side) and not @shear.can_cut(piece, side, depth) { return none }
 
-  room = @job.shear.parts(piece.resized(side, depth), side.other(), pitch)
+  room = @shear.parts(piece.resized(side, depth), side.other(), pitch)
   Strip { exercise, depth, pitch, plates: try Count.of(min(room, @demands[exercise].wanted)) }
 }
 
@@ -132,7 +134,7 @@ fn Draft.random_move(self, edit rng: random.Rng) -> Move? {
 
   room = try Count.of(piece.along(side) / plate.along(side))
   at = plate.along(side) * (1 + rng.below(room))
-  if @job.shear.can_cut(piece, side, at) { :divide(side, at) } else { none }
+  if @shear.can_cut(piece, side, at) { :divide(side, at) } else { none }
 }
 
 // A large leftover is worth keeping for another week, and fewer moves mean fewer cuts.
@@ -140,8 +142,14 @@ fn Draft.merit(self) -> (F64, Int, Int) { (@worth, @largest_leftover, -@moves.si
 
 // Fills a sheet, and then tries to do better: each try keeps the best draft's first moves, makes
 // one at random, and finishes from there. The tries move from the first cut to the last.
-pub fn fill(job: Job, demands: [Demand], tries: Size, edit rng: random.Rng) -> Pattern {
-  var kept = Draft.new(job, demands)
+pub fn fill(
+  shear: Shear,
+  sheet: Rect,
+  demands: [Demand],
+  tries: Size,
+  edit rng: random.Rng,
+) -> Pattern {
+  var kept = Draft.new(shear, sheet, demands)
   var best = copy kept
   best.finish()
   for tried in 0..tries {
@@ -161,14 +169,23 @@ pub fn fill(job: Job, demands: [Demand], tries: Size, edit rng: random.Rng) -> P
     if Count.of(demand.wanted - best.demands[n].wanted) is some(plates) { made.push((n, plates)) }
   }
 
-  Pattern { moves: best.moves, made, largest_leftover: best.largest_leftover }
+  Draft { moves, worth, largest_leftover, .. } = take best
+  Pattern { shear, sheet, moves, made, worth, largest_leftover }
 }
 
 pub fn Pattern.move_count(self) -> Size { @moves.size }
 
+// Repeats the pattern as often as the demands allow, up to `most` times, and takes its plates off
+// them. Returns none if it gives no plates.
+pub fn Pattern.repeat(self, edit demands: [Demand], most: Int = Int.max_value()) -> Count? {
+  copies = min(most, try @made.map(((n, plates)) => demands[n].wanted / plates).min())
+  for (n, plates) in @made { demands[n].wanted -= copies * plates }
+  Count(copies)
+}
+
 // Fails only if the search has proposed a cut that can't be made.
-pub fn Pattern.layout(self, job: Job) -> Layout {
-  var sheet = Layout.new(job.shear, job.sheet), free: List<Size> = [0]
+pub fn Pattern.layout(self) -> Layout {
+  var sheet = Layout.new(@shear, @sheet), free: List<Size> = [0]
   for move in @moves {
     piece = free.pop() else panic("a move is made for a free piece")
     match move {

@@ -20,14 +20,6 @@ const max_markup = 1.5
 
 type Sheets { pattern: Pattern, copies: Count }
 
-// Repeats a pattern as often as the demands allow, and takes its plates off them.
-fn repeat(take pattern: Pattern, edit demands: [Demand]) -> Sheets {
-  copies = pattern.made.map(((n, plates)) => demands[n].wanted / plates).min()
-    else panic("a plate that fits the old strips fits an empty sheet")
-  for (n, plates) in pattern.made { demands[n].wanted -= copies * plates }
-  Sheets { pattern, copies }
-}
-
 fn fill_sheets(
   job: Job,
   take demands: List<Demand>,
@@ -36,8 +28,10 @@ fn fill_sheets(
 ) -> List<Sheets> {
   var filled = List<Sheets>()
   while demands.any(demand => demand.wanted > 0) {
-    pattern = draft.fill(job, demands, tries, edit rng)
-    filled.push(repeat(pattern, edit demands))
+    pattern = draft.fill(job.shear, job.sheet, demands, tries, edit rng)
+    copies = pattern.repeat(edit demands)
+      else panic("a plate that fits the old strips fits an empty sheet")
+    filled.push(Sheets { pattern, copies })
   }
 
   filled
@@ -102,7 +96,7 @@ pub fn lay_out(before: Plan, effort: Size = full_effort) -> Plan uses nothing {
   best = search(job, effort)
   {
     Plan.checked(job, best.map(sheets => Run {
-      layout: sheets.pattern.layout(job),
+      layout: sheets.pattern.layout(),
       copies: sheets.copies,
     }))
   } catch e {

@@ -2,6 +2,7 @@
 import ./batch { Batch }
 import ./legacy { Unfit }
 import ./plan { Job }
+import ./rack { Offcut, Pile }
 import ./shop { Mm, Rect, Shear }
 import ./uniform
 import ./week { Count, Exercise }
@@ -17,6 +18,11 @@ pub fn job_of(
   })
 
   Job { batch: Batch { thickness: 6, exercises }, sheet, shear }
+}
+
+// Each row is a number of pieces, their length and their width. They're as thick as `job_of`'s.
+pub fn piles_of(rows: [(Count, Mm, Mm)]) -> List<Pile> {
+  rows.map(((pieces, length, width)) => Pile { offcut: Offcut(6, Rect { length, width }), pieces })
 }
 
 pub type Short = Int where 1 <= it <= 12
