@@ -38,12 +38,13 @@ fn fill_sheets(
 }
 
 // Large plates are priced a little above their area, since small ones can fill the gaps later.
-fn first_demands(job: Job) -> List<Demand> {
+fn first_demands(job: Job, wanted: [Int]) -> List<Demand> {
   largest = job.batch.exercises.map(exercise => exercise.size.area()).max() else return []
-  job.batch.exercises.map(exercise => {
-    area = F64(exercise.size.area())
+  List.filled_by(wanted.size, n => {
+    size = job.batch.exercises[n].size
+    area = F64(size.area())
     price = (area * (area / F64(largest)).pow(0.05)).ceil()
-    Demand { size: exercise.size, wanted: exercise.plates, price }
+    Demand { size, wanted: wanted[n], price }
   })
 }
 
@@ -64,14 +65,15 @@ fn reprice(edit demands: [Demand], filled: [Sheets], sheet: Rect, edit rng: rand
   }
 
   for n, edit demand in demands {
+    if demand.wanted == 0 { continue }
     fair = F64(demand.size.area()) * steel[n] / F64(demand.wanted)
     weight = max_price_step * rng.float()
     demand.price = ((1.0 - weight) * demand.price + weight * fair).ceil()
   }
 }
 
-fn search(job: Job, effort: Size) -> List<Sheets> {
-  var rng = random.new(1), demands = first_demands(job)
+fn search(job: Job, wanted: [Int], effort: Size) -> List<Sheets> {
+  var rng = random.new(1), demands = first_demands(job, wanted)
   var best = fill_sheets(job, demands, 0, edit rng)
   if best.is_empty() { return best }
 
@@ -87,19 +89,20 @@ fn search(job: Job, effort: Size) -> List<Sheets> {
   best
 }
 
-// Takes the old plan, and not just its job, as evidence that every plate can be cut. It can't read
-// a clock or draw a fresh seed, so the same job always gives the same cuts.
+// Lays out `wanted` plates of each exercise on new sheets. Takes a plan, and not just its job, as
+// evidence that every plate can be cut.
+pub fn sheets_for(plan: Plan, wanted: [Int], effort: Size) -> List<Run> {
+  search(plan.job, wanted, effort).map(sheets => {
+    Run { layout: sheets.pattern.layout(), copies: sheets.copies }
+  })
+}
+
+// It can't read a clock or draw a fresh seed, so the same job always gives the same cuts.
 pub fn lay_out(before: Plan, effort: Size = full_effort) -> Plan uses nothing {
   claim result.job == before.job
 
-  job = before.job
-  best = search(job, effort)
-  {
-    Plan.checked(job, best.map(sheets => Run {
-      layout: sheets.pattern.layout(),
-      copies: sheets.copies,
-    }))
-  } catch e {
+  wanted = before.job.batch.exercises.map(exercise => Int(exercise.plates))
+  Plan.checked(before.job, sheets_for(before, wanted, effort)) catch e {
     panic("the search broke a rule: {e}")
   }
 }

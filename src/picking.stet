@@ -58,6 +58,8 @@ fn Pick.fill(edit self, sample: Size, tries: Size, edit rng: random.Rng) {
   }
 }
 
+pub fn Pick.is_empty(self) -> Bool { @picked.is_empty() }
+
 // How many plates of each exercise are left for new sheets.
 pub fn Pick.plates_left(self) -> List<Int> { @demands.map(demand => demand.wanted) }
 

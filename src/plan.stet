@@ -4,8 +4,9 @@ part proofs/plan
 
 import ./batch { Batch }
 import ./layout { Layout, Piece }
+import ./rack { Offcut, Rack }
 import ./shop { Rect, Shear }
-import ./week { Count, Exercise }
+import ./week { Count, Exercise, Thickness }
 
 // What there is to cut, from what, and on which shear.
 pub data Job { batch: Batch, sheet: Rect, shear: Shear }
@@ -102,6 +103,34 @@ pub spec fn Plan.sheets_used(self) -> Int {
 pub spec fn Plan.offcut_area_used(self) -> Int { @runs.sum(run => run.offcut_area()) }
 
 pub fn Plan.sheet_count(self) -> Int { @runs.sum(run => run.new_sheets()) }
+
+spec fn Run.pieces_used(self, thickness: Thickness, offcut: Offcut) -> Int {
+  is_used = @source == :offcut and thickness == offcut.thickness and @layout.sheet == offcut.size
+  if is_used { @copies } else { 0 }
+}
+
+pub spec fn Plan.pieces_used(self, offcut: Offcut) -> Int {
+  @runs.sum(run => run.pieces_used(@job.batch.thickness, offcut))
+}
+
+// Takes the offcuts that the plan cuts off the rack, and fails if one isn't there.
+pub fn Plan.take_offcuts(self, edit rack: Rack) {
+  claim if succeeds {
+    every offcut: Offcut {
+      rack.count(offcut) == (old rack).count(offcut) - @pieces_used(offcut)
+    }
+  }
+
+  thickness = @job.batch.thickness
+  for at, run in @runs {
+    invariant every offcut: Offcut {
+      rack.count(offcut)
+        == (old rack).count(offcut) - @runs[..at].sum(done => done.pieces_used(thickness, offcut))
+    }
+
+    if run.source is :offcut { rack.remove(Offcut(thickness, run.layout.sheet), run.copies) }
+  }
+}
 
 // In square millimeters.
 pub data Areas { plates: i128, leftovers: i128, sheets: i128, offcuts: i128 }

@@ -17,14 +17,32 @@ pub type Pieces = Int where it >= 1
 // All the offcuts of one thickness and size.
 pub data Pile { offcut: Offcut, pieces: Pieces }
 
-pub type Rack { pieces: Map<Offcut, Pieces> }
+pub type Rack { pub readonly pieces: Map<Offcut, Pieces> }
 
 pub fn Rack.new() -> Rack { Rack { pieces: Map() } }
 
 pub fn Rack.count(self, offcut: Offcut) -> Int { @pieces.get(offcut) else 0 }
 
 pub fn Rack.add(edit self, offcut: Offcut, pieces: Count) {
+  claim every other: Offcut {
+    @count(other) == (old self).count(other) + if other == offcut { pieces } else { 0 }
+  }
+
   @pieces[offcut] = @count(offcut) + pieces
+}
+
+pub data NoSuchOffcut {}
+
+pub fn Rack.remove(edit self, offcut: Offcut, pieces: Count) {
+  claim if succeeds {
+    every other: Offcut {
+      @count(other) == (old self).count(other) - if other == offcut { pieces } else { 0 }
+    }
+  }
+
+  left = @count(offcut) - pieces
+  if left < 0 { fail NoSuchOffcut {} }
+  if left > 0 { @pieces[offcut] = left } else { _ = @pieces.swap_remove(offcut) }
 }
 
 // Thinnest first, then longest, then widest.

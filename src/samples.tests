@@ -2,7 +2,7 @@
 import ./batch { Batch }
 import ./legacy { Unfit }
 import ./plan { Job }
-import ./rack { Offcut, Pile }
+import ./rack { Offcut, Rack }
 import ./shop { Mm, Rect, Shear }
 import ./uniform
 import ./week { Count, Exercise }
@@ -21,8 +21,10 @@ pub fn job_of(
 }
 
 // Each row is a number of pieces, their length and their width. They're as thick as `job_of`'s.
-pub fn piles_of(rows: [(Count, Mm, Mm)]) -> List<Pile> {
-  rows.map(((pieces, length, width)) => Pile { offcut: Offcut(6, Rect { length, width }), pieces })
+pub fn rack_of(rows: [(Count, Mm, Mm)]) -> Rack {
+  var offcuts = Rack.new()
+  for (pieces, length, width) in rows { offcuts.add(Offcut(6, Rect { length, width }), pieces) }
+  offcuts
 }
 
 pub type Short = Int where 1 <= it <= 12

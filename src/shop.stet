@@ -51,6 +51,11 @@ pub fn Shear.can_cut(self, piece: Rect, side: Side, at: Mm) -> Bool {
   rest > 0 and @hold <= piece.along(side.other()) <= @blade and max(at, rest) >= @hold
 }
 
+// Whether a part that measures `at` can be had from the piece's `side`, by one cut or none.
+pub fn Shear.can_take(self, piece: Rect, side: Side, at: Mm) -> Bool {
+  at == piece.along(side) or @can_cut(piece, side, at)
+}
+
 // How many parts that measure `step` can be taken off the piece's `side`, one after another.
 pub fn Shear.parts(self, piece: Rect, side: Side, step: Mm) -> Int {
   extent = piece.along(side)

@@ -1,0 +1,90 @@
+import ./layout { Layout }
+import ./plan { Job }
+import ./rack { NoSuchOffcut }
+import ./samples { Few, Hold, Short, SmallJob, job_of, rack_of }
+import ./shop { Mm, Side }
+import ./uniform
+import ./week { Count }
+
+fn without_rack(job: Job) -> Plan { nested.lay_out(uniform.lay_out(job), effort: 20_000) }
+
+test "what the offcuts don't give comes from new sheets" {
+  plan = lay_out(without_rack(job_of([(8, 1000, 300)])), rack_of([(2, 300, 1000)]))
+  expect merit(plan) == (-1, 600_000, -600_000, 200_000)
+}
+
+test "a rack that gives no plate changes no cut" {
+  alone = without_rack(job_of([(11, 200, 400), (30, 750, 350)]))
+  var offcuts = rack_of([(1, 1400, 1300), (5, 399, 199)])
+  offcuts.add(Offcut(3, Rect { length: 400, width: 200 }), 1)
+  expect lay_out(alone, offcuts) == alone
+}
+
+test "a plan that costs a sheet, or passes over an offcut, is refused" {
+  alone = without_rack(job_of([(1, 200, 100)]))
+  check(alone, 1, rack_of([(1, 199, 150)]))
+  expect check(alone, 0, Rack.new()) fails BrokenRule.extra_sheet
+  expect check(alone, 1, rack_of([(1, 200, 150)])) fails BrokenRule.offcut_passed_over
+}
+
+test "a plan that invents an offcut, or uses one twice, is refused" {
+  plan = lay_out(without_rack(job_of([(2, 200, 100)])), rack_of([(2, 200, 100)]))
+  var offcuts = rack_of([(1, 200, 100), (5, 200, 101)])
+  offcuts.add(Offcut(3, Rect { length: 200, width: 100 }), 5)
+  expect check(plan, 1, each(offcuts, Rack.new())) fails NoSuchOffcut {}
+}
+
+// Returns the piece, and every part that a Layout lets one cut make of it.
+fn parts_of(piece: Rect, shear: Shear) -> List<Rect> {
+  var parts: List<Rect> = [piece]
+  for side in Side.all {
+    for at in 1..piece.along(side) {
+      var layout = Layout.new(shear, piece)
+      (part, _) = layout.cut(0, side, at) catch _ { continue }
+      parts.push(layout.pieces[part].size)
+    }
+  }
+
+  parts
+}
+
+test "an offcut is used for a plate just if some two cuts give it" (
+  sides: (Short, Short),
+  blade: Short,
+  hold: Hold,
+) {
+  piece = Rect { length: sides.0, width: sides.1 }
+  shear = Shear { blade, hold }
+  parts = parts_of(piece, shear).flat_map(part => parts_of(part, shear))
+  for length in 1..=12 {
+    for width in 1..=12 {
+      plate = Rect { length, width }
+      is_given = parts.has(plate) or parts.has(plate.turned())
+      expect can_give(piece, plate, shear) == is_given
+      if is_given {
+        job = job_of([(1, length, width)], shear: shear)
+        expect picking.search(job, rack_of([(1, sides.0, sides.1)]).piles()).plates_left() == [0]
+      }
+    }
+  }
+}
+
+test "the search keeps the rules for any job and rack" (
+  small: SmallJob,
+  rows: List<(Hold, Few, Short)>,
+) {
+  alone = without_rack(samples.without_unfit(small.job()))
+  offcuts = rack_of(rows.map(((pieces, length, width)) => (Count(pieces), Mm(length), Mm(width))))
+  expect merit(lay_out(alone, offcuts)) >= merit(alone)
+}
+
+test "the largest numbers don't overflow" {
+  most = 2_147_483_647
+  job = job_of(
+    [(most, most, most), (most, most - 1, 1 << 29), (3, 1, 1)],
+    Rect { length: most, width: most },
+    Shear { blade: most, hold: 1 },
+  )
+  offcuts = rack_of([(most, most, most), (most, most, most), (most, most, 1 << 30)])
+  expect lay_out(without_rack(job), offcuts).sheet_count() == 0
+}
