@@ -1,4 +1,4 @@
-// plates --blade MM --hold MM --sheet SIZE... [FILE]
+// plates --blade MM --hold MM --sheet SIZE... [--rack FILE] [FILE]
 //
 // Reads the week's exercises, and prints the cuts that make their plates, and compares the sheets
 // that they take with the old module's.
@@ -7,6 +7,7 @@ import io
 import system
 import ./cut_list
 import ./planner { Problem }
+import ./rack { Rack }
 import ./shop { Mm, Shear }
 import ./stock { Stock }
 import ./summary
@@ -18,14 +19,19 @@ data Options {
   blade: Mm,        // the longest cut that the shear can make
   hold: Mm,         // the side of the smallest piece that it can hold
   sheets: Stock,    // such as 2000x1000, or 2500x1250x3 for one thickness
+  rack: cli.File?,  // CSV of offcuts, with the columns pieces, length, width and thickness
 }
 
 Options is cli.Cli {
-  file as "FILE", blade as "--blade MM", hold as "--hold MM", sheets as "--sheet SIZE"
+  file as "FILE",
+  blade as "--blade MM",
+  hold as "--hold MM",
+  sheets as "--sheet SIZE",
+  rack as "--rack FILE"
 }
 
 table Cause   | exit_code: u8 {
-  bad_week    | 1
+  bad_input   | 1
   unreadable  | 2
   output_lost | 3
   old_module  | 4
@@ -33,23 +39,35 @@ table Cause   | exit_code: u8 {
 
 type Failure { cause: Cause, message: Text }
 
-fn read_week(file: cli.File?) -> List<Exercise> {
+// Reads standard input if there's no file.
+fn read_text(file: cli.File?) -> Text {
   bytes = io.reader_or_stdin(file?.path()).read_all() catch e {
     fail Failure { cause: :unreadable, message: "{e}" }
   }
 
-  text = bytes.utf8() else fail Failure { cause: :bad_week, message: "the file isn't UTF-8" }
-  week.read(text) catch e { fail Failure { cause: :bad_week, message: "{e}" } }
+  bytes.into_text() else fail Failure { cause: :bad_input, message: "the file isn't UTF-8" }
+}
+
+fn read_week(file: cli.File?) -> List<Exercise> {
+  text = read_text(file)
+  week.read(text) catch e { fail Failure { cause: :bad_input, message: "{e}" } }
+}
+
+// The rack is empty if there's no file.
+fn read_rack(file: cli.File?) -> Rack {
+  if file is none { return Rack.new() }
+  text = read_text(file) catch e { fail Failure { ..e, message: "rack: {e.message}" } }
+  rack.read(text) catch e { fail Failure { cause: :bad_input, message: "rack: {e}" } }
 }
 
 fn explain(problem: Problem, shear: Shear) -> Failure {
   match problem {
     :no_sheet(thickness) => Failure {
-      cause: :bad_week,
+      cause: :bad_input,
       message: "no --sheet is given for {thickness_text(thickness)}",
     }
     :unfit(exercise, sheet) => Failure {
-      cause: :bad_week,
+      cause: :bad_input,
       message: "{exercise.name}: {exercise.size} plates can't be cut in strips from a {sheet} sheet"
         + " with a blade of {shear.blade} and a hold of {shear.hold}",
     }
@@ -70,31 +88,42 @@ fn run(options: Options) {
       and on_shear.hold == options.hold
   }
 
+  // Those plans are then made to use the rack that was read.
+  claim before planner.use_rack(alone, on_rack) {
+    (last planner.plan_week returned planned and alone == planned)
+      and last read_rack returned listed
+      and identical(on_rack, listed)
+  }
+
   // No cut is printed until the whole week has been planned.
-  claim before io.with_stdout(_) { planner.plan_week returned _ }
+  claim before io.with_stdout(_) { planner.use_rack returned _ }
   claim never uses Stdout except [io.with_stdout]
 
   // The cuts are those of the chosen plans, with none left out, and the table is of the same plans.
   claim before cut_list.text(listed) {
-    last planner.plan_week returned planned and any plans in planned { listed == plans.now }
+    last planner.use_rack returned planned and any plans in planned { listed == plans.now }
   }
 
   claim if succeeds {
-    last planner.plan_week returned planned
+    last planner.use_rack returned planned
       and every plans in planned { cut_list.text(plans.now) called }
   }
 
-  claim before summary.text(shown) { last planner.plan_week returned planned and shown == planned }
+  claim before summary.text(shown, _) {
+    last planner.use_rack returned planned and shown == planned
+  }
 
   shear = Shear { blade: options.blade, hold: options.hold }
   exercises = read_week(options.file)
-  comparisons = planner.plan_week(exercises, options.sheets, shear) catch problem {
+  offcuts = read_rack(options.rack)
+  without_rack = planner.plan_week(exercises, options.sheets, shear) catch problem {
     fail explain(problem, shear)
   }
 
+  comparisons = planner.use_rack(without_rack, offcuts)
   io.with_stdout(print => {
     for plans in comparisons { print(cut_list.text(plans.now)) }
-    print(summary.text(comparisons))
+    print(summary.text(comparisons, has_rack: options.rack is not none))
   }) catch e {
     fail Failure { cause: :output_lost, message: "the output is incomplete: {e}" }
   }

@@ -1,10 +1,12 @@
 // These tests run the real main, and the real C module, on a simulated machine.
-import server/scenarios { CommandResult, run_command }
+import server/scenarios { CommandResult, run_command, write_file }
 import ./legacy { Legacy, StripSheet, Unfit }
 import ./strip { Strip }
 
 const shear_options = "--blade 1250 --hold 40"
 const header = "exercise,plates,length,width,thickness\n"
+const shop_options = "{shear_options} --sheet 2000x1000"
+const rack_header = "pieces,length,width,thickness\n"
 
 fn with_tool(scene: fn()) {
   scenarios.run(main, autostart: false, files: [("week.csv", header + "Butt,2,150,50,6\n")], scene)
@@ -144,5 +146,76 @@ test "a name can't put control characters in the cut list" with scenarios {
     week = header + "\"A\u{1b}\nB\",1,150,{each(50, 150)},6\n"
     expect run_command("{shear_options} --sheet 150x150", input: week).stdout
       .contains("for A\u{fffd}\u{fffd}B")
+  })
+}
+
+test "plates come from an offcut of their thickness, and take no sheet" with scenarios {
+  with_tool(() => {
+    write_file("week.csv", header + "Lap,2,200,100,3\n")
+    write_file("rack.csv", rack_header + "1,100,400,3\n2,400,100,6\n")
+    result = run_command(
+      "{shear_options} --sheet {each("2000x1000", "2000x1000x3")} --rack rack.csv week.csv"
+    )
+    expect result.exit_code == 0 and result.stdout == """
+      3 mm, offcut 1 of 1
+      Cut  Piece             Gauge  Across  Drops                 Held
+        1  offcut 400 x 100    200     100  1a 200 x 100 for Lap  1b 200 x 100 for Lap
+
+      Sheets used, before (uniform strips) and now
+      Thickness  Sheet        Before  Now  Saved  Plates mm2  Leftovers mm2  Sheets mm2  Offcuts mm2
+      3 mm       2000 x 1000       1    0      1      40,000              0           0       40,000
+      Total                        1    0      1      40,000              0           0       40,000
+
+      """
+  })
+}
+
+test "offcuts that give no plate aren't listed, and are no error" with scenarios {
+  with_tool(() => {
+    write_file(
+      "rack.csv",
+      "shelf,thickness,width,length,pieces\nfloor,3,1300,1400,1\n,,,,\ntop,6,700,1000,1\n"
+        + "top,3,700,1000,0\ntop,3,700,999,4\n",
+    )
+    result = run_command("{shop_options} --rack rack.csv", input: header + "Base,1,1000,700,3\n")
+    expect result.exit_code == 0 and result.stdout == """
+      3 mm, sheet 1 of 1
+      Cut  Piece              Gauge  Across  Drops                   Held
+        1  sheet 2000 x 1000    700    1000  1a 700 x 1000 for Base  1b 1300 x 1000 leftover
+
+      Sheets used, before (uniform strips) and now
+      Thickness  Sheet        Before  Now  Saved  Plates mm2  Leftovers mm2  Sheets mm2  Offcuts mm2
+      3 mm       2000 x 1000       1    1      0     700,000      1,300,000   2,000,000            0
+      Total                        1    1      0     700,000      1,300,000   2,000,000            0
+
+      """
+  })
+}
+
+test "a week that's refused without a rack is refused with one" with scenarios {
+  with_tool(() => {
+    write_file("rack.csv", rack_header + "1,30,30,3\n2,150,50,6\n")
+    week = header + each("Tab,1,30,30,3\n", "Butt,2,150,50,6\n")
+    options = "{shear_options} --sheet 2000x1000x3"
+    refused = run_command(options, input: week)
+    expect refused.exit_code == 1
+    expect run_command("{options} --rack rack.csv", input: week) == refused
+  })
+}
+
+test "an invalid rack exits with 1 and an unreadable one with 2, and both say so" with scenarios {
+  with_tool(() => {
+    command = "{shop_options} --rack shelf.csv week.csv"
+    expect run_command(command) == CommandResult {
+      exit_code: 2,
+      stderr: "plates: rack: \"shelf.csv\": no such file or folder\n",
+    }
+
+    write_file("shelf.csv", rack_header + "1,400,100,3\n2,400,0,3\n")
+    expect run_command(command) == refusal("rack: width: must be 1 to 2147483647, on line 3")
+    write_file("shelf.csv", "")
+    expect run_command(command) == refusal("rack: the file is empty")
+    write_file("shelf.csv", concat([rack_header, [0xf6]]))
+    expect run_command(command) == refusal("rack: the file isn't UTF-8")
   })
 }

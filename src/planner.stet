@@ -4,6 +4,8 @@ import ./layout { Refusal }
 import ./legacy { Unfit }
 import ./nested
 import ./plan { Job, Plan, WrongPlan }
+import ./rack { Rack }
+import ./reuse
 import ./shop { Rect, Shear }
 import ./stock { Stock }
 import ./uniform
@@ -129,6 +131,38 @@ pub fn plan_week(exercises: [Exercise], sheets: Stock, shear: Shear) -> List<Com
     invariant comparisons.map(plans => plans.now.job.batch) == batches[..at]
 
     comparisons.push(plan_batch(gathered, sheets, shear))
+  }
+
+  comparisons
+}
+
+// `plans` is `alone` with the rack's offcuts put to use, and it's compared with the same old
+// strips.
+pub spec fn is_replanned(plans: Comparison, alone: Comparison, rack: Rack) -> Bool {
+  plans.before == alone.before
+    and plans.now.sheets_used() <= alone.now.sheets_used()
+    and reuse.is_within(plans.now, rack)
+    and reuse.uses_rack_first(plans.now, rack)
+}
+
+fn replan(take alone: Comparison, rack: Rack) -> Comparison {
+  claim is_replanned(result, alone, rack)
+
+  Comparison { before, now } = take alone
+  Comparison { before, now: reuse.lay_out(now, rack) }
+}
+
+// The week is first planned without the rack, which therefore can't change what's refused.
+pub fn use_rack(take planned: List<Comparison>, rack: Rack) -> List<Comparison> {
+  claim result.size == planned.size
+  claim every n, plans in result { is_replanned(plans, planned[n], rack) }
+
+  var comparisons = List<Comparison>()
+  for at, alone in take planned {
+    invariant comparisons.size == at
+    invariant every n, plans in comparisons { is_replanned(plans, (old planned)[n], rack) }
+
+    comparisons.push(replan(alone, rack))
   }
 
   comparisons

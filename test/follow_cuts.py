@@ -8,8 +8,9 @@ import random
 import re
 import subprocess
 from collections import Counter
+from pathlib import Path
 
-HEADING = re.compile(r"(\S+) mm, sheets? (\d+)(?: to (\d+))? of (\d+)(?:, cut alike)?")
+HEADING = re.compile(r"(\S+) mm, (sheet|offcut)s? (\d+)(?: to (\d+))? of (\d+)(?:, cut alike)?")
 PIECE = re.compile(r"(\S+) (\d+) x (\d+)(?: (leftover|for .+))?")
 
 
@@ -18,14 +19,14 @@ def read_piece(text):
     return label, (int(length), int(width)), use
 
 
-def follow(lines, sheet, blade, hold):
-    """Returns the size and use of each piece that one sheet's cuts end with."""
+def follow(lines, source, sheet, blade, hold):
+    """Returns the size and use of each piece that one sheet's or offcut's cuts end with."""
     if lines[0].startswith("No cuts: "):
-        _, size, use = read_piece(lines[0].removeprefix("No cuts: "))
-        assert size == sheet
+        label, size, use = read_piece(lines[0].removeprefix("No cuts: "))
+        assert (label, size) == (source, sheet)
         return [(size, use)]
 
-    bench, finished = {"sheet": sheet}, []
+    bench, finished = {source: sheet}, []
     for number, line in enumerate(lines[1:], 1):
         cut, piece, gauge, across, *parts = re.split(r"  +", line.strip())
         label, whole, _ = read_piece(piece)
@@ -90,63 +91,115 @@ def sheet_for(stock, thickness):
     return max(size), min(size)
 
 
-def run(week, stock, blade, hold):
+def piles(rack):
+    """Returns how many offcuts there are of each thickness, longer side and shorter side."""
+    counts = Counter()
+    for pieces, length, width, thickness in rack or []:
+        counts[thickness, max(length, width), min(length, width)] += pieces
+    return counts
+
+
+def gives_in_two_cuts(offcut, plate, blade, hold):
+    return any(
+        parts(a, depth, b, blade, hold) and parts(b, pitch, depth, blade, hold)
+        for a, b in [offcut, offcut[::-1]] for depth, pitch in [plate, plate[::-1]]
+    )
+
+
+def read_table(printed):
+    """Returns the cells of each row of the table below its headings, down to the total."""
+    return [re.split(r"  +", line) for line in printed.split("\n\n")[-1].splitlines()[2:]]
+
+
+def csv_text(header, rows):
+    return "".join(",".join(map(str, row)) + "\n" for row in [[header], *rows])
+
+
+def run(week, stock, blade, hold, rack=None):
     """Runs the program on a week.
 
     Each row of `week` is a name, plates, length, width and thickness. `stock` has the size of sheet
-    for each thickness, and under None the size for all the others.
+    for each thickness, and under None the size for all the others. Each row of `rack` is pieces,
+    length, width and thickness.
     """
-    text = "exercise,plates,length,width,thickness\n"
-    text += "".join(",".join(map(str, row)) + "\n" for row in week)
+    text = csv_text("exercise,plates,length,width,thickness", week)
     options = ["--blade", str(blade), "--hold", str(hold)]
     for thickness, (length, width) in stock.items():
         options += ["--sheet", f"{length}x{width}" + (f"x{thickness}" if thickness else "")]
+    if rack is not None:
+        Path("rack.csv").write_text(csv_text("pieces,length,width,thickness", rack))
+        options += ["--rack", "rack.csv"]
     command = [os.environ["PROGRAM"], *options]
     return subprocess.run(command, input=text, text=True, capture_output=True)
 
 
-def check(week, stock, blade, hold):
+def check(week, stock, blade, hold, rack=None):
     """Checks a week that can be cut, and returns what's printed."""
-    result = run(week, stock, blade, hold)
+    result = run(week, stock, blade, hold, rack)
     assert (result.returncode, result.stderr) == (0, ""), result
-    *layouts, summary = result.stdout.split("\n\n")
 
-    plates, sheets, leftovers, wanted, plate_area = (Counter() for _ in range(5))
-    announced, listed = set(), set()
-    for layout in layouts:
+    plates, used, leftovers, wanted, plate_area, offcut_area = (Counter() for _ in range(6))
+    announced, listed, from_sheets = set(), set(), set()
+    untouched, order = piles(rack), []
+    for layout in result.stdout.split("\n\n")[:-1]:
         heading, *lines = layout.splitlines()
-        thickness, first, last, out_of = HEADING.fullmatch(heading).groups()
-        announced.add((thickness, int(out_of)))
+        thickness, source, first, last, out_of = HEADING.fullmatch(heading).groups()
+        announced.add(((thickness, source), int(out_of)))
         assert (thickness, *lines) not in listed, heading
         listed.add((thickness, *lines))
-        assert int(first) == sheets[thickness] + 1, heading
+        assert int(first) == used[thickness, source] + 1, heading
         copies = int(last or first) - int(first) + 1
-        sheets[thickness] += copies
-        for size, use in follow(lines, sheet_for(stock, thickness), blade, hold):
+        used[thickness, source] += copies
+        steel = sheet_for(stock, thickness)
+        if source == "offcut":
+            steel = tuple(map(int, re.search(r"offcut (\d+) x (\d+)", layout).groups()))
+            untouched[thickness, *steel] -= copies
+            assert untouched[thickness, *steel] >= 0, heading
+            offcut_area[thickness] += copies * steel[0] * steel[1]
+        order.append((float(thickness), source == "sheet", -steel[0], -steel[1]))
+
+        finished = follow(lines, source, steel, blade, hold)
+        assert any(use.startswith("for ") for _, use in finished), heading
+        for size, use in finished:
             if use == "leftover":
                 leftovers[thickness] += copies * size[0] * size[1]
             else:
                 plates[use.removeprefix("for "), min(size), max(size), thickness] += copies
+                if source == "sheet":
+                    from_sheets.add((thickness, size))
 
     for name, count, length, width, thickness in week:
         wanted[name, min(length, width), max(length, width), thickness] += count
         plate_area[thickness] += count * length * width
     assert plates == wanted
-    assert announced == set(sheets.items()), announced
+    assert announced == set(used.items()), announced
+    assert order == sorted(order)
+    for own, *offcut in +untouched:
+        for thickness, plate in from_sheets:
+            assert own != thickness or not gives_in_two_cuts(offcut, plate, blade, hold), offcut
 
-    *rows, total = [re.split(r"  +", line) for line in summary.splitlines()[2:]]
-    figures = [[int(cell.replace(",", "")) for cell in row[-6:]] for row in [*rows, total]]
+    *rows, total = read_table(result.stdout)
+    table = [row[2:] for row in rows] + [total[1:]]
+    figures = [[int(cell.replace(",", "")) for cell in cells] for cells in table]
     assert figures[-1] == [sum(column) for column in zip(*figures[:-1])]
-    assert [row[0] for row in rows] == [f"{each} mm" for each in sorted(sheets, key=float)]
-    for row, (before, now, saved, in_plates, in_leftovers, in_sheets) in zip(rows, figures):
+    assert [row[0] for row in rows] == [f"{each} mm" for each in sorted(plate_area, key=float)]
+    for row, numbers in zip(rows, figures):
+        before, now, saved, in_plates, in_leftovers, in_sheets, *in_offcuts = numbers
         thickness = row[0].removesuffix(" mm")
         sheet = sheet_for(stock, thickness)
         assert row[1] == f"{sheet[0]} x {sheet[1]}", row
         of_thickness = [exercise for exercise in week if exercise[4] == thickness]
         assert before == old_sheets(of_thickness, sheet, blade, hold), row
-        assert now == sheets[thickness] <= before and saved == before - now, row
+        assert now == used[thickness, "sheet"] <= before and saved == before - now, row
         assert (in_plates, in_leftovers) == (plate_area[thickness], leftovers[thickness]), row
-        assert in_plates + in_leftovers == in_sheets == now * sheet[0] * sheet[1], row
+        assert in_sheets == now * sheet[0] * sheet[1], row
+        assert in_offcuts == ([] if rack is None else [offcut_area[thickness]]), row
+        assert in_plates + in_leftovers == in_sheets + sum(in_offcuts), row
+
+    if rack is not None:
+        alone = read_table(run(week, stock, blade, hold).stdout)
+        for row, without in zip(rows, alone):
+            assert int(row[3].replace(",", "")) <= int(without[3].replace(",", "")), row
     return result.stdout
 
 
@@ -161,44 +214,51 @@ def random_week(rng, exercises, most_plates):
 
 USUAL = {None: (2000, 1000)}
 
-rng = random.Random(1)
-for _ in range(6):
-    sheet = rng.choice([(2000, 1000), (2500, 1250), (800, 800)])
-    check(random_week(rng, rng.randint(1, 8), 60), {None: sheet}, rng.choice([1250, 3000]),
-          rng.randint(1, 60))
 
-# The same week always gives the same cuts.
-week = random_week(rng, 3, 100)
-assert check(week, USUAL, 1250, 40) == check(week, USUAL, 1250, 40)
+def main():
+    rng = random.Random(1)
+    for _ in range(6):
+        sheet = rng.choice([(2000, 1000), (2500, 1250), (800, 800)])
+        check(random_week(rng, rng.randint(1, 8), 60), {None: sheet}, rng.choice([1250, 3000]),
+              rng.randint(1, 60))
 
-# These are far beyond a school's week: many exercises, many plates, and many cuts in one sheet.
-check(random_week(rng, 3000, 5), USUAL, 1250, 40)
-check(random_week(rng, 10, 2**31 - 1), USUAL, 1250, 40)
-check([("Tile", 100_000, 4, 5, "1"), ("Pad", 3, 2000, 1000, "2")], USUAL, 1250, 4)
+    # The same week always gives the same cuts.
+    week = random_week(rng, 3, 100)
+    assert check(week, USUAL, 1250, 40) == check(week, USUAL, 1250, 40)
 
-# A thickness has its own size, before or after the general one or without it, and either way round.
-week = [("Lap", 40, 300, 200, "1.5"), ("Tee", 40, 300, 200, "3"), ("Butt", 40, 300, 200, "15")]
-check(week, {None: (2000, 1000), "3": (2500, 1250)}, 1250, 40)
-check(week, {"1.5": (1250, 2500), "30": (500, 500), None: (1000, 2000)}, 1250, 40)
-check(week, {"15": (800, 800), "3": (2500, 1250), "1.5": (900, 1200)}, 1250, 40)
+    # These are far beyond a school's week: many exercises, many plates, and many cuts in one sheet.
+    check(random_week(rng, 3000, 5), USUAL, 1250, 40)
+    check(random_week(rng, 10, 2**31 - 1), USUAL, 1250, 40)
+    check([("Tile", 100_000, 4, 5, "1"), ("Pad", 3, 2000, 1000, "2")], USUAL, 1250, 4)
 
-# Tiny sheets, where exact fits, slivers, the blade and the clamps all come up often.
-for _ in range(150):
-    width = rng.randint(3, 20)
-    sheet = (rng.randint(width, 30), width)
-    blade, hold = rng.randint(width - 1, sheet[0] + 1), rng.randint(1, 4)
-    week = [
-        (f"Joint {n}", rng.randint(1, 20), rng.randint(1, 12), rng.randint(1, 12), rng.choice("36"))
-        for n in range(rng.randint(1, 5))
-    ]
+    # A thickness has its own size, before or after the general one or without it, either way round.
+    week = [("Lap", 40, 300, 200, "1.5"), ("Tee", 40, 300, 200, "3"), ("Butt", 40, 300, 200, "15")]
+    check(week, {None: (2000, 1000), "3": (2500, 1250)}, 1250, 40)
+    check(week, {"1.5": (1250, 2500), "30": (500, 500), None: (1000, 2000)}, 1250, 40)
+    check(week, {"15": (800, 800), "3": (2500, 1250), "1.5": (900, 1200)}, 1250, 40)
 
-    unfit = [row for row in week if not old_strips(row, sheet, blade, hold)]
-    if unfit:
-        result = run(week, {None: sheet}, blade, hold)
-        assert (result.returncode, result.stdout) == (1, ""), result
-        assert any(result.stderr.startswith(f"plates: {row[0]}: ") for row in unfit), result
-    if cuttable := [row for row in week if row not in unfit]:
-        check(cuttable, {None: sheet}, blade, hold)
+    # Tiny sheets, where exact fits, slivers, the blade and the clamps all come up often.
+    for _ in range(150):
+        width = rng.randint(3, 20)
+        sheet = (rng.randint(width, 30), width)
+        blade, hold = rng.randint(width - 1, sheet[0] + 1), rng.randint(1, 4)
+        week = [
+            (f"Joint {n}", rng.randint(1, 20), rng.randint(1, 12), rng.randint(1, 12),
+             rng.choice("36"))
+            for n in range(rng.randint(1, 5))
+        ]
 
-# Here the search takes five sheets, so the four of the old strips have to be printed.
-check([("Lap", 4, 6, 4, "3"), ("Tee", 7, 3, 9, "3")], {None: (16, 7)}, 9, 1)
+        unfit = [row for row in week if not old_strips(row, sheet, blade, hold)]
+        if unfit:
+            result = run(week, {None: sheet}, blade, hold)
+            assert (result.returncode, result.stdout) == (1, ""), result
+            assert any(result.stderr.startswith(f"plates: {row[0]}: ") for row in unfit), result
+        if cuttable := [row for row in week if row not in unfit]:
+            check(cuttable, {None: sheet}, blade, hold)
+
+    # Here the search takes five sheets, so the four of the old strips have to be printed.
+    check([("Lap", 4, 6, 4, "3"), ("Tee", 7, 3, 9, "3")], {None: (16, 7)}, 9, 1)
+
+
+if __name__ == "__main__":
+    main()

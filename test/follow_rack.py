@@ -1,0 +1,40 @@
+#!/usr/bin/env python3
+"""Follows the printed cuts of weeks that have a rack, with the checks of follow_cuts.py."""
+import random
+import sys
+
+sys.dont_write_bytecode = True
+from follow_cuts import USUAL, check, old_strips, random_week
+
+
+def random_rack(rng, rows, most_pieces):
+    # Some are too large for the blade, too narrow to hold, or of a thickness that isn't needed.
+    return [
+        (rng.randint(0, most_pieces), rng.randint(30, 1500), rng.randint(30, 1400),
+         rng.choice(["1.5", "10", "10", "12"]))
+        for _ in range(rows)
+    ]
+
+
+rng = random.Random(1)
+
+# Racks that give none of a week's plates, some of them or all, and then one far beyond a school's.
+for rows in [0, 5, 20, 200]:
+    check(random_week(rng, 8, 60), USUAL, 1250, 40, random_rack(rng, rows, 2))
+check(random_week(rng, 300, 100), USUAL, 1250, 40, random_rack(rng, 3000, 2))
+check(random_week(rng, 10, 2**31 - 1), USUAL, 1250, 40, random_rack(rng, 10, 2**31 - 1))
+
+# Tiny sheets and offcuts, some of which are larger than the sheet.
+for _ in range(100):
+    sheet, blade, hold = (rng.randint(12, 24), 12), rng.randint(12, 20), rng.randint(1, 4)
+    week = [
+        (f"Joint {n % 3}", rng.randint(1, 9), rng.randint(4, 12), rng.randint(1, 8),
+         rng.choice("36"))
+        for n in range(rng.randint(1, 5))
+    ]
+    rack = [
+        (rng.randint(1, 3), rng.randint(1, 26), rng.randint(1, 14), rng.choice("36"))
+        for _ in range(rng.randint(1, 6))
+    ]
+    if cuttable := [row for row in week if old_strips(row, sheet, blade, hold)]:
+        check(cuttable, {None: sheet}, blade, hold, rack)
