@@ -6,8 +6,21 @@ import ./rack { Pile }
 import ./shop { Shear }
 import ./week { Count }
 
+// About how many times the search may weigh an exercise against a piece. A small job stops after
+// `max_changes`, before it has used that effort.
+const full_effort = 20_000_000
+const max_changes = 3000
+
+// These limit one change: the runs of offcuts that it puts back, and the tries for each new one.
+const max_put_back = 4
+const max_tries = 16
+
+// Each offcut is the best of a sample. Small ones vary the choice, and large ones find close fits.
+const sample_sizes: List<Size> = [1, 1, 2, 4, 16, 256]
+const first_sample_size = 8
+
 // Offcuts from the pile at position `pile`, which are cut alike.
-type Offcuts { pile: Size, pattern: Pattern, copies: Count }
+type Offcuts { pile: Size, pattern: Frozen<Pattern>, copies: Count }
 
 // Some offcuts and their plates. `demands` has the plates that are left for new sheets.
 pub type Pick {
@@ -16,22 +29,28 @@ pub type Pick {
   untouched: List<Int>,  // for each pile
   demands: List<Demand>,
   picked: List<Offcuts> = [],
+  effort_used: Int = 0,
+}
+
+fn Pick.draft(edit self, pile: Size, tries: Size, edit rng: random.Rng) -> Pattern {
+  pattern = draft.fill(@shear, @piles[pile].offcut.size, @demands, tries, edit rng)
+  @effort_used += (1 + tries) * pattern.move_count() * @demands.size
+  pattern
 }
 
 // Returns the position in `open` of the pile whose steel would be best used, out of `sample` that
 // are drawn at random. Piles that are found to give no plate are dropped from `open`.
-fn Pick.best_pile(self, edit open: List<Size>, sample: Size, edit rng: random.Rng) -> Size? {
+fn Pick.best_pile(edit self, edit open: List<Size>, sample: Size, edit rng: random.Rng) -> Size? {
   var best: Size? = none, best_rate = 0.0, at = 0
   while at < min(sample, open.size) {
     open.swap(at, at + rng.below(open.size - at))
-    size = @piles[open[at]].offcut.size
-    pattern = draft.fill(@shear, size, @demands, 0, edit rng)
+    pattern = @draft(open[at], 0, edit rng)
     if pattern.made.is_empty() {
       _ = open.swap_remove(at)
       continue
     }
 
-    rate = pattern.worth / F64(size.area())
+    rate = pattern.worth / F64(pattern.sheet.area())
     if rate > best_rate {
       best = at
       best_rate = rate
@@ -50,12 +69,52 @@ fn Pick.fill(edit self, sample: Size, tries: Size, edit rng: random.Rng) {
   while @demands.any(demand => demand.wanted > 0) {
     at = @best_pile(edit open, sample, edit rng) else return
     pile = open[at]
-    pattern = draft.fill(@shear, @piles[pile].offcut.size, @demands, tries, edit rng)
+    pattern = @draft(pile, tries, edit rng)
     copies = pattern.repeat(edit @demands, @untouched[pile]) else panic("more tries lose no worth")
-    @picked.push(Offcuts { pile, pattern, copies })
+    @picked.push(Offcuts { pile, pattern: Frozen.of(pattern), copies })
     @untouched[pile] -= copies
     if @untouched[pile] == 0 { _ = open.swap_remove(at) }
   }
+}
+
+// Puts some of a run's offcuts back on their pile, so that their plates are wanted again.
+fn Pick.put_back(edit self, edit rng: random.Rng) {
+  at = rng.below(@picked.size)
+  run = @picked[at]
+  copies = if rng.below(2) == 0 { 1 } else { 1 + rng.below(run.copies) }
+  @untouched[run.pile] += copies
+  for (n, plates) in run.pattern.made { @demands[n].wanted += copies * plates }
+  match Count.of(run.copies - copies) {
+    some(rest) => @picked[at].copies = rest
+    none => _ = @picked.swap_remove(at)
+  }
+}
+
+// The most value in plates comes first, then the least area of offcuts, then the largest leftover,
+// and then the shortest list of cuts.
+fn Pick.merit(self, values: [Int]) -> (i128, i128, Int, Int) {
+  var value: i128 = 0, area: i128 = 0, largest_leftover = 0, moves = 0
+  for run in @picked {
+    for (n, plates) in run.pattern.made { value += i128(run.copies) * plates * values[n] }
+    area += i128(run.copies) * run.pattern.sheet.area()
+    largest_leftover = max(largest_leftover, run.pattern.largest_leftover)
+    moves += run.pattern.move_count()
+  }
+
+  (value, -area, largest_leftover, -moves)
+}
+
+// Puts a few offcuts back and picks again, at prices that are partly random so that other plates
+// get their turn.
+fn Pick.change(edit self, values: [Int], edit rng: random.Rng) {
+  for _ in 0..=rng.below(min(max_put_back, @picked.size)) { @put_back(edit rng) }
+
+  spread = rng.float().powi(2) * 2.0
+  for n, edit demand in @demands {
+    demand.price = (F64(values[n]) * (1.0 + spread * rng.float())).ceil()
+  }
+
+  @fill(sample_sizes[rng.below(sample_sizes.size)], rng.below(max_tries), edit rng)
 }
 
 pub fn Pick.is_empty(self) -> Bool { @picked.is_empty() }
@@ -71,6 +130,7 @@ pub fn Pick.runs(self) -> List<Run> {
 
 // Picks offcuts for as much of the job's plates as they can give.
 pub fn search(job: Job, piles: [Pile]) -> Pick {
+  values = job.batch.exercises.map(exercise => exercise.size.area())
   demands = job.batch.exercises.map(exercise => {
     Demand { size: exercise.size, wanted: exercise.plates, price: F64(exercise.size.area()) }
   })
@@ -83,6 +143,18 @@ pub fn search(job: Job, piles: [Pile]) -> Pick {
     demands,
   }
 
-  pick.fill(sample: 8, tries: 0, edit rng)
+  pick.fill(first_sample_size, 0, edit rng)
+  if pick.is_empty() { return pick }
+
+  // A change that's only as good is kept too, since it may lead on to a better one.
+  var effort_left = full_effort
+  for _ in 0..max_changes {
+    var trial = Pick { ..pick, effort_used: piles.size + pick.picked.size }
+    trial.change(values, edit rng)
+    effort_left -= trial.effort_used
+    if trial.merit(values) >= pick.merit(values) { pick = trial }
+    if effort_left <= 0 { break }
+  }
+
   pick
 }
