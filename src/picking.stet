@@ -3,7 +3,7 @@ import random
 import ./draft { Demand, Pattern }
 import ./plan { Job, Run }
 import ./rack { Pile }
-import ./shop { Shear }
+import ./shop { Rect, Shear }
 import ./week { Count }
 
 // About how many times the search may weigh an exercise against a piece. A small job stops after
@@ -128,11 +128,11 @@ pub fn Pick.runs(self) -> List<Run> {
   })
 }
 
-// Picks offcuts for as much of the job's plates as they can give.
-pub fn search(job: Job, piles: [Pile]) -> Pick {
-  values = job.batch.exercises.map(exercise => exercise.size.area())
+// Picks offcuts for as much of the job's plates as they can give, going by `value_of` each plate.
+pub fn search(job: Job, piles: [Pile], value_of: fn(Rect) -> Int) -> Pick {
+  values = job.batch.exercises.map(exercise => value_of(exercise.size))
   demands = job.batch.exercises.map(exercise => {
-    Demand { size: exercise.size, wanted: exercise.plates, price: F64(exercise.size.area()) }
+    Demand { size: exercise.size, wanted: exercise.plates, price: F64(value_of(exercise.size)) }
   })
 
   var rng = random.new(1)

@@ -5,7 +5,7 @@ import ./shop { Mm }
 // Returns each size of offcut that's used and how many, and the plates that are left.
 fn outcome(job: Job, offcuts: Rack) -> (List<Text>, List<Int>) {
   piles = offcuts.piles()
-  pick = search(job, piles)
+  pick = search(job, piles, plate => plate.area())
   (pick.runs().map(run => "{run.copies} of {run.layout.sheet}").sorted(), pick.plates_left())
 }
 

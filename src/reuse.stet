@@ -9,18 +9,25 @@ import ./trim
 // The search for the plates that are left gets less effort than a whole job's, since it's extra.
 const sheets_effort = 50_000_000
 
+fn area_from_offcuts(plan: Plan) -> i128 {
+  plan.runs.sum(run => if run.source is :offcut {
+    i128(run.copies) * run.layout.areas().0
+  } else {
+    0
+  })
+}
+
 // Fewer new sheets come first, then more plate area from offcuts, then less area of offcuts, and
 // then the largest leftover.
 fn merit(plan: Plan) -> (Int, i128, i128, Int) {
-  var from_offcuts: i128 = 0, largest_leftover = 0
+  var largest_leftover = 0
   for run in plan.runs {
-    if run.source is :offcut { from_offcuts += i128(run.copies) * run.layout.areas().0 }
     for piece in run.layout.pieces {
       if piece.fate is :leftover { largest_leftover = max(largest_leftover, piece.size.area()) }
     }
   }
 
-  (-plan.sheet_count(), from_offcuts, -plan.areas().offcuts, largest_leftover)
+  (-plan.sheet_count(), area_from_offcuts(plan), -plan.areas().offcuts, largest_leftover)
 }
 
 // Adds new sheets for the plates that the pick leaves. They come from a new search, unless it's
@@ -34,11 +41,29 @@ fn complete(alone: Plan, pick: Pick) -> Plan {
   if merit(trimmed) > merit(searched) { trimmed } else { searched }
 }
 
+// The steel that each of these plates takes, when a sheet is cut into a grid of them.
+fn share_of(sheet: Rect, plate: Rect) -> Int {
+  sheet.area() / max(grid_count(sheet, plate), grid_count(sheet, plate.turned()))
+}
+
+fn grid_count(sheet: Rect, plate: Rect) -> Int {
+  (sheet.length / plate.length) * (sheet.width / plate.width)
+}
+
 fn search(take alone: Plan, piles: [Pile]) -> Plan {
   claim if succeeds { result.job == alone.job }
 
-  pick = picking.search(alone.job, piles)
-  if pick.is_empty() { alone } else { complete(alone, pick) }
+  job = alone.job
+  by_area = picking.search(job, piles, plate => plate.area())
+  if by_area.is_empty() { return alone }
+  first = complete(alone, by_area)
+  areas = first.areas()
+  if areas.sheets - (areas.plates - area_from_offcuts(first)) < job.sheet.area() { return first }
+
+  // The new sheets waste at least a sheet between them. Offcuts may save one by giving the plates
+  // that pack badly, even if those come to less area.
+  second = complete(alone, picking.search(job, piles, plate => share_of(job.sheet, plate)))
+  if merit(second) > merit(first) { second } else { first }
 }
 
 // Whether `part` is the piece itself, or one of the two that a cut can divide it into.

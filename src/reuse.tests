@@ -13,6 +13,27 @@ test "what the offcuts don't give comes from new sheets" {
   expect merit(plan) == (-1, 600_000, -600_000, 200_000)
 }
 
+test "saving a sheet comes before taking the most plate area from offcuts" {
+  // The offcut could give all six small plates, but then each large one would need a sheet.
+  alone = without_rack(job_of([(2, 1050, 600), (6, 400, 330)]))
+  plan = lay_out(alone, rack_of([(1, 1200, 660)]))
+  expect plan.sheet_count() == 1 and area_from_offcuts(plan) == 630_000
+}
+
+test "a rack costs no sheet, even where a new search for the other plates would" {
+  job = job_of(
+    [(4, 6, 4), (7, 3, 9), (1, 1, 1)],
+    Rect { length: 16, width: 7 },
+    Shear { blade: 9, hold: 1 },
+  )
+  strips = uniform.lay_out(job)
+  expect strips.sheet_count() == 4
+  expect nested.sheets_for(strips, [4, 7, 0], sheets_effort).sum(run => Int(run.copies)) == 5
+
+  plan = lay_out(strips, rack_of([(1, 1, 1)]))
+  expect plan.sheet_count() == 4 and area_from_offcuts(plan) == 1
+}
+
 test "a rack that gives no plate changes no cut" {
   alone = without_rack(job_of([(11, 200, 400), (30, 750, 350)]))
   var offcuts = rack_of([(1, 1400, 1300), (5, 399, 199)])
@@ -55,6 +76,7 @@ test "an offcut is used for a plate just if some two cuts give it" (
 ) {
   piece = Rect { length: sides.0, width: sides.1 }
   shear = Shear { blade, hold }
+  piles = rack_of([(1, sides.0, sides.1)]).piles()
   parts = parts_of(piece, shear).flat_map(part => parts_of(part, shear))
   for length in 1..=12 {
     for width in 1..=12 {
@@ -63,7 +85,7 @@ test "an offcut is used for a plate just if some two cuts give it" (
       expect can_give(piece, plate, shear) == is_given
       if is_given {
         job = job_of([(1, length, width)], shear: shear)
-        expect picking.search(job, rack_of([(1, sides.0, sides.1)]).piles()).plates_left() == [0]
+        expect picking.search(job, piles, _ => 1).plates_left() == [0]
       }
     }
   }
