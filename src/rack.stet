@@ -71,3 +71,14 @@ pub fn read(text: Str) -> Rack {
 
   rack
 }
+
+pub fn Rack.csv_text(self) -> Text {
+  var text = "{columns.join(",")}\n"
+  for pile in @piles() {
+    size = pile.offcut.size
+    thickness = pile.offcut.thickness.text().without_trailing_zeros()
+    text.add("{pile.pieces},{size.length},{size.width},{thickness}\n")
+  }
+
+  text
+}

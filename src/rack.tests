@@ -50,3 +50,15 @@ test "a rack needs its header, and as many cells in each row" {
   expect problem("pieces,length,width,thickness,Width\n").contains("the same name")
   expect problem(header + each("1,400,100\n", "1,400,100,1,6\n")).contains("line 2")
 }
+
+test "a rack is written with one row for each size, and no trailing zeros" {
+  expect read(header + "1,45,90,10.0\n1,300,50,1.60\n2,50,300,1.6\n1,9,9,0.05\n").csv_text()
+    == header + "1,9,9,0.05\n3,300,50,1.6\n1,90,45,10\n"
+  expect Rack.new().csv_text() == header
+}
+
+test "a rack reads back as it's written" (rows: Map<Offcut, Count>) {
+  var rack = Rack.new()
+  for offcut, pieces in rows { rack.add(offcut, pieces) }
+  expect read(rack.csv_text()) == rack
+}
