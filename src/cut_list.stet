@@ -1,5 +1,6 @@
 // The numbered cuts that the operator follows.
 import unicode
+import ./next_rack { Keep }
 import ./plan { Plan, Run, Source }
 import ./week { Exercise, thickness_text }
 
@@ -9,19 +10,20 @@ fn label(source: Source, piece: Size) -> Text {
   "{(piece + 1) / 2}{if piece % 2 == 1 { "a" } else { "b" }}"
 }
 
-fn describe(run: Run, piece: Size, exercises: [Exercise]) -> Text {
+fn describe(run: Run, piece: Size, exercises: [Exercise], keep: Keep?) -> Text {
   named = "{label(run.source, piece)} {run.layout.pieces[piece].size}"
   match run.layout.pieces[piece].fate {
     :divided(_) => named
+    :leftover if keep is some(least) and least.racks(run.layout.pieces[piece]) => "{named} to rack"
     :leftover => "{named} leftover"
     :plate(exercise) => "{named} for {exercises[exercise].name}"
   }
 }
 
-fn cuts_text(run: Run, exercises: [Exercise]) -> Text {
+fn cuts_text(run: Run, exercises: [Exercise], keep: Keep?) -> Text {
   layout = run.layout
   if layout.cuts.is_empty() {
-    return unicode.format_table([["No cuts: {describe(run, 0, exercises)}"]], [])
+    return unicode.format_table([["No cuts: {describe(run, 0, exercises, keep)}"]], [])
   }
 
   var rows: List<List<Text>> = [["Cut", "Piece", "Gauge", "Across", "Drops", "Held"]]
@@ -32,8 +34,8 @@ fn cuts_text(run: Run, exercises: [Exercise]) -> Text {
       "{label(run.source, cut.piece)} {layout.pieces[cut.piece].size}",
       "{dropped.along(cut.side)}",
       "{dropped.along(cut.side.other())}",
-      describe(run, 2 * n + 1, exercises),
-      describe(run, 2 * n + 2, exercises),
+      describe(run, 2 * n + 1, exercises, keep),
+      describe(run, 2 * n + 2, exercises, keep),
     ])
   }
 
@@ -41,7 +43,7 @@ fn cuts_text(run: Run, exercises: [Exercise]) -> Text {
 }
 
 // Lists the plan's sheets, or its offcuts, which are numbered separately.
-fn source_text(plan: Plan, source: Source) -> Text {
+fn source_text(plan: Plan, source: Source, keep: Keep?) -> Text {
   longest_first = List.filled_by(plan.runs.size, at => at).sorted_by(at => {
     (-plan.runs[at].layout.sheet.length, -plan.runs[at].layout.sheet.width)
   })
@@ -51,7 +53,7 @@ fn source_text(plan: Plan, source: Source) -> Text {
   for at in longest_first {
     run = plan.runs[at]
     if run.source != source { continue }
-    copies_by_cuts.get_or_insert(cuts_text(run, plan.job.batch.exercises), 0) += run.copies
+    copies_by_cuts.get_or_insert(cuts_text(run, plan.job.batch.exercises, keep), 0) += run.copies
     total += run.copies
   }
 
@@ -72,4 +74,6 @@ fn source_text(plan: Plan, source: Source) -> Text {
   output
 }
 
-pub fn text(plan: Plan) -> Text { source_text(plan, :offcut) + source_text(plan, :sheet) }
+pub fn text(plan: Plan, keep: Keep?) -> Text {
+  source_text(plan, :offcut, keep) + source_text(plan, :sheet, keep)
+}

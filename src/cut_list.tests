@@ -20,7 +20,7 @@ test "offcuts come before sheets, longest and then widest first, and are numbere
     one_plate(job, :offcut, 300, 100),
     one_plate(job, :offcut, 200, 100),
   ])
-  expect text(plan) == """
+  expect text(plan, keep: none) == """
     6 mm, offcut 1 of 4
     Cut  Piece             Gauge  Across  Drops                        Held
       1  offcut 300 x 100    200     100  1a 200 x 100 for 200 by 100  1b 100 x 100 leftover

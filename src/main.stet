@@ -1,11 +1,13 @@
-// plates --blade MM --hold MM --sheet SIZE... [--rack FILE] [FILE]
+// plates --blade MM --hold MM --sheet SIZE... [--rack FILE] [--next-rack FILE --keep SIZE] [FILE]
 //
 // Reads the week's exercises, and prints the cuts that make their plates, and compares the sheets
-// that they take with the old module's.
+// that they take with the old module's. It cuts from a rack of offcuts first, and can write next
+// week's.
 import cli
 import io
 import system
 import ./cut_list
+import ./next_rack { Keep }
 import ./planner { Problem }
 import ./rack { Rack }
 import ./shop { Mm, Shear }
@@ -15,26 +17,31 @@ import ./week { Exercise, thickness_text }
 
 // Plans the cuts that turn steel sheets into practice plates. Sizes are in mm.
 data Options {
-  file: cli.File?,  // CSV with the columns exercise, plates, length, width and thickness
-  blade: Mm,        // the longest cut that the shear can make
-  hold: Mm,         // the side of the smallest piece that it can hold
-  sheets: Stock,    // such as 2000x1000, or 2500x1250x3 for one thickness
-  rack: cli.File?,  // CSV of offcuts, with the columns pieces, length, width and thickness
-}
+  file: cli.File?,       // CSV with the columns exercise, plates, length, width and thickness
+  blade: Mm,             // the longest cut that the shear can make
+  hold: Mm,              // the side of the smallest piece that it can hold
+  sheets: Stock,         // such as 2000x1000, or 2500x1250x3 for one thickness
+  rack: cli.File?,       // CSV of offcuts, with the columns pieces, length, width and thickness
+  next_rack: cli.File?,  // where to write the rack as it will be after these cuts
+  keep: Keep?,           // the smallest leftover that goes on it, such as 200x200
+} where (next_rack is none) == (keep is none), "--next-rack and --keep go together"
 
 Options is cli.Cli {
   file as "FILE",
   blade as "--blade MM",
   hold as "--hold MM",
   sheets as "--sheet SIZE",
-  rack as "--rack FILE"
+  rack as "--rack FILE",
+  next_rack as "--next-rack FILE",
+  keep as "--keep SIZE"
 }
 
-table Cause   | exit_code: u8 {
-  bad_input   | 1
-  unreadable  | 2
-  output_lost | 3
-  old_module  | 4
+table Cause        | exit_code: u8 {
+  bad_input        | 1
+  unreadable       | 2
+  overwrites_input | 2
+  output_lost      | 3
+  old_module       | 4
 }
 
 type Failure { cause: Cause, message: Text }
@@ -58,6 +65,52 @@ fn read_rack(file: cli.File?) -> Rack {
   if file is none { return Rack.new() }
   text = read_text(file) catch e { fail Failure { ..e, message: "rack: {e.message}" } }
   rack.read(text) catch e { fail Failure { cause: :bad_input, message: "rack: {e}" } }
+}
+
+// Looks at standard input if there's no file.
+fn stat_of(input: cli.File?) -> io.Stat? {
+  if input is some(file) { return io.stat(file.path()) }
+  if Stdin.stat_file() is :ok(redirected) { redirected } else { none }
+}
+
+fn protect(name: Str, input: cli.File?, replaced: io.Stat) {
+  found = stat_of(input) catch e { fail Failure { cause: :unreadable, message: "{name}: {e}" } }
+  if found is some(file) and file.is_same_file(replaced) {
+    fail Failure { cause: :overwrites_input, message: "--next-rack would overwrite {name}" }
+  }
+}
+
+// The week and the rack are left alone, so that a corrected week can be planned from the same rack.
+fn protect_inputs(next: cli.File, options: Options) {
+  replaced = (io.stat(next.path()) catch e { fail not_saved(e) }) else return
+  if options.rack is not none { protect("the rack", options.rack, replaced) }
+  protect("the week", options.file, replaced)
+}
+
+fn not_saved(error: io.Error) -> Failure {
+  Failure { cause: :output_lost, message: "the next rack wasn't saved: {error}" }
+}
+
+// Returns none unless it's an ordinary file.
+fn contents_of(path: Path) -> List<u8>? {
+  if io.stat(path)?.kind == :file { io.read(path) } else { none }
+}
+
+fn restore(path: Path, previous: List<u8>?) {
+  if contents_of(path) == previous { return }
+  if previous is some(bytes) { io.save(path, bytes) } else { io.remove(path) }
+}
+
+fn save_rack(file: cli.File, next: Rack) {
+  previous = contents_of(file.path()) catch e { fail not_saved(e) }
+  io.save(file.path(), next.csv_text()) catch e {
+    // A save can fail after it has replaced the file, as it syncs the folder.
+    restore(file.path(), previous) catch _ {
+      fail Failure { cause: :output_lost, message: "the next rack may be the old or the new: {e}" }
+    }
+
+    fail not_saved(e)
+  }
 }
 
 fn explain(problem: Problem, shear: Shear) -> Failure {
@@ -100,18 +153,39 @@ fn run(options: Options) {
   claim never uses Stdout except [io.with_stdout]
 
   // The cuts are those of the chosen plans, with none left out, and the table is of the same plans.
-  claim before cut_list.text(listed) {
+  claim before cut_list.text(listed, _) {
     last planner.use_rack returned planned and any plans in planned { listed == plans.now }
   }
 
   claim if succeeds {
     last planner.use_rack returned planned
-      and every plans in planned { cut_list.text(plans.now) called }
+      and every plans in planned { cut_list.text(plans.now, _) called }
   }
 
   claim before summary.text(shown, _) {
     last planner.use_rack returned planned and shown == planned
   }
+
+  // Next week's rack comes from the same rack, plans and size to keep as the list.
+  claim before cut_list.text(_, keep) { keep == options.keep }
+  claim before next_rack.after(on_rack, cut, keep) {
+    (last read_rack returned listed and identical(on_rack, listed))
+      and (last planner.use_rack returned planned and cut == planned)
+      and options.keep == keep
+  }
+
+  // It's only saved once the whole list is printed, and it's been found not to replace an input.
+  claim before save_rack(_, saved) {
+    protect_inputs returned _
+      and io.with_stdout returned _
+      and last next_rack.after returned next
+      and identical(saved, next)
+  }
+
+  claim if succeeds and options.keep is not none { save_rack returned _ }
+  claim never uses files except [files.read, save_rack]
+
+  if options.next_rack is some(file) { protect_inputs(file, options) }
 
   shear = Shear { blade: options.blade, hold: options.hold }
   exercises = read_week(options.file)
@@ -122,10 +196,14 @@ fn run(options: Options) {
 
   comparisons = planner.use_rack(without_rack, offcuts)
   io.with_stdout(print => {
-    for plans in comparisons { print(cut_list.text(plans.now)) }
+    for plans in comparisons { print(cut_list.text(plans.now, options.keep)) }
     print(summary.text(comparisons, has_rack: options.rack is not none))
   }) catch e {
     fail Failure { cause: :output_lost, message: "the output is incomplete: {e}" }
+  }
+
+  if options.next_rack is some(file) and options.keep is some(keep) {
+    save_rack(file, next_rack.after(offcuts, comparisons, keep))
   }
 }
 

@@ -1,5 +1,5 @@
 // These tests run the real main, and the real C module, on a simulated machine.
-import server/scenarios { CommandResult, run_command, write_file }
+import server/scenarios { CommandResult, check_all_or_nothing, read_file, run_command, write_file }
 import ./legacy { Legacy, StripSheet, Unfit }
 import ./strip { Strip }
 
@@ -217,5 +217,152 @@ test "an invalid rack exits with 1 and an unreadable one with 2, and both say so
     expect run_command(command) == refusal("rack: the file is empty")
     write_file("shelf.csv", concat([rack_header, [0xf6]]))
     expect run_command(command) == refusal("rack: the file isn't UTF-8")
+  })
+}
+
+test "a leftover goes on the rack, and is cut from in the following weeks" with scenarios {
+  with_tool(() => {
+    first = run_command(
+      "{shop_options} --keep 200x200 --next-rack rack2.csv",
+      input: header + "Pad,1,1200,1000,3\n",
+    )
+    expect first.exit_code == 0 and first.stdout == """
+      3 mm, sheet 1 of 1
+      Cut  Piece              Gauge  Across  Drops                   Held
+        1  sheet 2000 x 1000   1200    1000  1a 1200 x 1000 for Pad  1b 800 x 1000 to rack
+
+      Sheets used, before (uniform strips) and now
+      Thickness  Sheet        Before  Now  Saved  Plates mm2  Leftovers mm2  Sheets mm2
+      3 mm       2000 x 1000       1    1      0   1,200,000        800,000   2,000,000
+      Total                        1    1      0   1,200,000        800,000   2,000,000
+
+      """
+    expect read_file("rack2.csv") == rack_header + "1,1000,800,3\n"
+
+    second = run_command(
+      "{shop_options} --rack rack2.csv --keep 300x1000 --next-rack rack3.csv",
+      input: header + "Base,1,1000,500,3\n",
+    )
+    expect second.exit_code == 0 and second.stdout == """
+      3 mm, offcut 1 of 1
+      Cut  Piece              Gauge  Across  Drops                   Held
+        1  offcut 1000 x 800    500    1000  1a 1000 x 500 for Base  1b 1000 x 300 to rack
+
+      Sheets used, before (uniform strips) and now
+      Thickness  Sheet        Before  Now  Saved  Plates mm2  Leftovers mm2  Sheets mm2  Offcuts mm2
+      3 mm       2000 x 1000       1    0      1     500,000        300,000           0      800,000
+      Total                        1    0      1     500,000        300,000           0      800,000
+
+      """
+    expect read_file("rack3.csv") == rack_header + "1,1000,300,3\n"
+
+    third = run_command("{shop_options} --rack rack3.csv", input: header + "Strip,2,1000,300,3\n")
+    expect third.exit_code == 0 and third.stdout == """
+      3 mm, offcut 1 of 1
+      No cuts: offcut 1000 x 300 for Strip
+
+      3 mm, sheet 1 of 1
+      Cut  Piece              Gauge  Across  Drops                    Held
+        1  sheet 2000 x 1000    300    1000  1a 300 x 1000 for Strip  1b 1700 x 1000 leftover
+
+      Sheets used, before (uniform strips) and now
+      Thickness  Sheet        Before  Now  Saved  Plates mm2  Leftovers mm2  Sheets mm2  Offcuts mm2
+      3 mm       2000 x 1000       1    1      0     600,000      1,700,000   2,000,000      300,000
+      Total                        1    1      0     600,000      1,700,000   2,000,000      300,000
+
+      """
+  })
+}
+
+test "untouched offcuts stay on the rack, however small and of any thickness" with scenarios {
+  with_tool(() => {
+    write_file(
+      "rack.csv",
+      rack_header + "1,45,90,10\n1,300,50,1.60\n1,1000,1000,1.6\n1,120,60,6\n2,50,300,1.6\n",
+    )
+    write_file("next.csv", "Last week's rack, which is longer than the new one\n".repeat(9))
+    result = run_command(
+      "{shop_options} --rack rack.csv --keep 200x200 --next-rack next.csv",
+      input: header + "Tee,1,100,60,6\nTab,4,150,50,1.6\n",
+    )
+    expect result.exit_code == 0 and result.stdout == """
+      1.6 mm, offcuts 1 to 2 of 2, cut alike
+      Cut  Piece            Gauge  Across  Drops                Held
+        1  offcut 300 x 50    150      50  1a 150 x 50 for Tab  1b 150 x 50 for Tab
+
+      6 mm, offcut 1 of 1
+      Cut  Piece            Gauge  Across  Drops                Held
+        1  offcut 120 x 60     20      60  1a 20 x 60 leftover  1b 100 x 60 for Tee
+
+      Sheets used, before (uniform strips) and now
+      Thickness  Sheet        Before  Now  Saved  Plates mm2  Leftovers mm2  Sheets mm2  Offcuts mm2
+      1.6 mm     2000 x 1000       1    0      1      30,000              0           0       30,000
+      6 mm       2000 x 1000       1    0      1       6,000          1,200           0        7,200
+      Total                        2    0      2      36,000          1,200           0       37,200
+
+      """
+    expect read_file("next.csv") == rack_header + "1,1000,1000,1.6\n1,300,50,1.6\n1,90,45,10\n"
+  })
+}
+
+test "--next-rack and --keep go together" with scenarios {
+  with_tool(() => {
+    options = each("--next-rack next.csv", "--keep 200x200", "--next-rack next.csv --keep 200")
+    result = run_command("{shop_options} {options} week.csv")
+    expect result.exit_code == 2 and result.stdout == "" and read_file("next.csv") is none
+  })
+}
+
+test "the next rack can't replace the rack or the week" with scenarios {
+  with_tool(() => {
+    write_file("rack.csv", rack_header + "1,400,100,3\n")
+    write_file("week.csv", header + "Lap,2,200,100,3\n")
+    (file, input) = each(("./rack.csv", "the rack"), ("week.csv", "the week"))
+    expect run_command("{shop_options} --rack rack.csv --keep 200x200 --next-rack {file} week.csv")
+      == CommandResult { exit_code: 2, stderr: "plates: --next-rack would overwrite {input}\n" }
+    expect read_file("rack.csv") == rack_header + "1,400,100,3\n"
+    expect read_file("week.csv") == header + "Lap,2,200,100,3\n"
+  })
+}
+
+test "a week that's refused leaves the next rack as it was" with scenarios {
+  with_tool(() => {
+    write_file("next.csv", "old")
+    week = header + each("Tab,1,30,30,6\n", "Tab,one,90,90,6\n")
+    result = run_command("{shop_options} --keep 200x200 --next-rack next.csv", input: week)
+    expect result.exit_code == 1 and read_file("next.csv") == "old"
+  })
+}
+
+test "a crash or a failing disk leaves the old next rack or the whole new one" with scenarios {
+  with_tool(() => {
+    write_file("next.csv", rack_header + "1,400,100,3\n")
+    check_all_or_nothing("{shop_options} --keep 200x200 --next-rack next.csv week.csv")
+  })
+}
+
+test "whichever step fails, the next rack is saved, or else left as it was" with scenarios {
+  with_tool(() => {
+    if each(true, false) { write_file("next.csv", "old") }
+    previous = read_file("next.csv")
+    scenarios.main_host().edit_disk(disk => disk.failing_changes = [each(0..10)])
+    result = run_command("{shop_options} --keep 200x200 --next-rack next.csv week.csv")
+    if result.exit_code == 0 {
+      expect read_file("next.csv") == rack_header + "1,1950,1000,6\n"
+    } else {
+      expect result.exit_code == 3 and result.stderr.contains("the next rack wasn't saved")
+      expect read_file("next.csv") == previous
+    }
+  })
+}
+
+test "a disk that fails too often to put the old rack back is reported as that" with scenarios {
+  with_tool(() => {
+    write_file("next.csv", "old")
+    scenarios.set_disk_fault(:error_after(1))
+    result = run_command("{shop_options} --keep 2000x2000 --next-rack next.csv week.csv")
+    scenarios.set_disk_fault(:ok)
+    expect result.exit_code == 3 and result.stderr.contains("may be the old or the new")
+    expect read_file("next.csv") == rack_header
   })
 }

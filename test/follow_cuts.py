@@ -11,7 +11,7 @@ from collections import Counter
 from pathlib import Path
 
 HEADING = re.compile(r"(\S+) mm, (sheet|offcut)s? (\d+)(?: to (\d+))? of (\d+)(?:, cut alike)?")
-PIECE = re.compile(r"(\S+) (\d+) x (\d+)(?: (leftover|for .+))?")
+PIECE = re.compile(r"(\S+) (\d+) x (\d+)(?: (leftover|to rack|for .+))?")
 
 
 def read_piece(text):
@@ -115,12 +115,12 @@ def csv_text(header, rows):
     return "".join(",".join(map(str, row)) + "\n" for row in [[header], *rows])
 
 
-def run(week, stock, blade, hold, rack=None):
+def run(week, stock, blade, hold, rack=None, keep=None):
     """Runs the program on a week.
 
     Each row of `week` is a name, plates, length, width and thickness. `stock` has the size of sheet
     for each thickness, and under None the size for all the others. Each row of `rack` is pieces,
-    length, width and thickness.
+    length, width and thickness. With a size to `keep`, the next rack is written to next.csv.
     """
     text = csv_text("exercise,plates,length,width,thickness", week)
     options = ["--blade", str(blade), "--hold", str(hold)]
@@ -129,18 +129,20 @@ def run(week, stock, blade, hold, rack=None):
     if rack is not None:
         Path("rack.csv").write_text(csv_text("pieces,length,width,thickness", rack))
         options += ["--rack", "rack.csv"]
+    if keep:
+        options += ["--keep", f"{keep[0]}x{keep[1]}", "--next-rack", "next.csv"]
     command = [os.environ["PROGRAM"], *options]
     return subprocess.run(command, input=text, text=True, capture_output=True)
 
 
-def check(week, stock, blade, hold, rack=None):
+def check(week, stock, blade, hold, rack=None, keep=None):
     """Checks a week that can be cut, and returns what's printed."""
-    result = run(week, stock, blade, hold, rack)
+    result = run(week, stock, blade, hold, rack, keep)
     assert (result.returncode, result.stderr) == (0, ""), result
 
     plates, used, leftovers, wanted, plate_area, offcut_area = (Counter() for _ in range(6))
     announced, listed, from_sheets = set(), set(), set()
-    untouched, order = piles(rack), []
+    untouched, racked, order = piles(rack), Counter(), []
     for layout in result.stdout.split("\n\n")[:-1]:
         heading, *lines = layout.splitlines()
         thickness, source, first, last, out_of = HEADING.fullmatch(heading).groups()
@@ -161,7 +163,10 @@ def check(week, stock, blade, hold, rack=None):
         finished = follow(lines, source, steel, blade, hold)
         assert any(use.startswith("for ") for _, use in finished), heading
         for size, use in finished:
-            if use == "leftover":
+            if not use.startswith("for "):
+                is_kept = keep and min(size) >= min(keep) and max(size) >= max(keep)
+                assert use == ("to rack" if is_kept else "leftover"), heading
+                racked[thickness, max(size), min(size)] += copies if is_kept else 0
                 leftovers[thickness] += copies * size[0] * size[1]
             else:
                 plates[use.removeprefix("for "), min(size), max(size), thickness] += copies
@@ -200,6 +205,12 @@ def check(week, stock, blade, hold, rack=None):
         alone = read_table(run(week, stock, blade, hold).stdout)
         for row, without in zip(rows, alone):
             assert int(row[3].replace(",", "")) <= int(without[3].replace(",", "")), row
+
+    if keep:
+        kept = [(pieces, length, width, thickness)
+                for (thickness, length, width), pieces in (untouched + racked).items()]
+        kept.sort(key=lambda row: (float(row[3]), -row[1], -row[2]))
+        assert Path("next.csv").read_text() == csv_text("pieces,length,width,thickness", kept)
     return result.stdout
 
 

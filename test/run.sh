@@ -33,3 +33,44 @@ for file in week.csv shims.csv; do
   [ "$code" -eq 141 ]
   [ ! -s err ]
 done
+
+# The next rack can't be the rack or the week, under any name, even as standard input.
+printf 'pieces,length,width,thickness\n1,400,100,3\n' > rack.csv
+cp rack.csv rack.was
+cp week.csv week.was
+next() { plates --rack rack.csv --keep 200x200 --next-rack "$@"; }
+
+for file in rack week; do
+  ln -s $file.csv $file.link
+  ln $file.csv $file.hard
+  for name in ./$file.csv "$PWD/$file.csv" $file.link $file.hard; do
+    for operand in week.csv week.link ""; do
+      code=0
+      next "$name" $operand < week.csv > out 2> err || code=$?
+      [ "$code" -eq 2 ]
+      [ ! -s out ]
+      grep -q "would overwrite the $file" err
+    done
+  done
+  cmp $file.csv $file.was
+done
+
+# It's left alone if the list is lost.
+echo old > next.csv
+code=0
+next next.csv week.csv > /dev/full 2> err || code=$?
+[ "$code" -eq 3 ]
+code=0
+next next.csv week.csv >&3 2> err || code=$?
+[ "$code" -eq 141 ]
+[ "$(cat next.csv)" = old ]
+
+# The list is still printed if it can't be written.
+mkdir folder
+for name in folder missing/next.csv week.csv/next.csv; do
+  code=0
+  next $name week.csv > out 2> err || code=$?
+  [ "$code" -eq 3 ]
+  grep -q '^Total' out
+  grep -q "the next rack wasn't saved" err
+done
