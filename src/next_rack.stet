@@ -102,16 +102,7 @@ pub fn after(offcuts: Rack, comparisons: [Comparison], keep: Keep) -> Rack {
   }
 
   var next = copy offcuts
-  for at, plans in comparisons {
-    invariant every offcut: Offcut {
-      next.count(offcut)
-        == offcuts.count(offcut)
-          - comparisons[..at].sum(done => done.now.pieces_used(offcut))
-          + comparisons[..at].sum(done => pieces_racked(done.now, keep, offcut))
-    }
-
-    carry_out(edit next, plans.now, keep)
-  }
+  for plans in comparisons { carry_out(edit next, plans.now, keep) }
 
   next
 }

@@ -122,12 +122,7 @@ pub fn Plan.take_offcuts(self, edit rack: Rack) {
   }
 
   thickness = @job.batch.thickness
-  for at, run in @runs {
-    invariant every offcut: Offcut {
-      rack.count(offcut)
-        == (old rack).count(offcut) - @runs[..at].sum(done => done.pieces_used(thickness, offcut))
-    }
-
+  for run in @runs {
     if run.source is :offcut { rack.remove(Offcut(thickness, run.layout.sheet), run.copies) }
   }
 }

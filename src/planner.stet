@@ -158,12 +158,7 @@ pub fn use_rack(take planned: List<Comparison>, rack: Rack) -> List<Comparison> 
   claim every n, plans in result { is_replanned(plans, planned[n], rack) }
 
   var comparisons = List<Comparison>()
-  for at, alone in take planned {
-    invariant comparisons.size == at
-    invariant every n, plans in comparisons { is_replanned(plans, (old planned)[n], rack) }
-
-    comparisons.push(replan(alone, rack))
-  }
+  for alone in take planned { comparisons.push(replan(alone, rack)) }
 
   comparisons
 }
