@@ -67,10 +67,11 @@ fn read_rack(file: cli.File?) -> Rack {
   rack.read(text) catch e { fail Failure { cause: :bad_input, message: "rack: {e}" } }
 }
 
-// Looks at standard input if there's no file.
+// Looks at standard input if there's no file. Stdin doesn't describe a file that's also open for
+// writing, or partly read, so that's looked up by name.
 fn stat_of(input: cli.File?) -> io.Stat? {
   if input is some(file) { return io.stat(file.path()) }
-  if Stdin.stat_file() is :ok(redirected) { redirected } else { none }
+  if Stdin.stat_file() is :ok(redirected) { redirected } else { io.stat("/dev/stdin") }
 }
 
 fn protect(name: Str, input: cli.File?, replaced: io.Stat) {

@@ -55,6 +55,15 @@ for file in rack week; do
   cmp $file.csv $file.was
 done
 
+code=0
+next week.csv <> week.csv > out 2> err || code=$?
+[ "$code" -eq 2 ]
+cmp week.csv week.was
+
+echo old > next.csv
+cat week.csv | next next.csv > out
+grep -q '^1,400,100,3$' next.csv
+
 # It's left alone if the list is lost.
 echo old > next.csv
 code=0
