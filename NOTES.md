@@ -56,5 +56,7 @@ Rules 1 to 4 hold for offcuts as they do for sheets.
   rows of one thickness and size, either way round, add up.
 - Next week's rack has every untouched offcut, however small and of any thickness. It has one row
   for each thickness and size, longer side first, ordered thinnest, then longest, then widest.
+- If the disk fails just after the next rack is replaced, the old file is put back. If that fails
+  too, the message says that it may be the old or the new. Either is whole.
 - Lengths and counts go up to 2,147,483,647, the range of the old module's ints.
 - If any exercise can't be cut, nothing is printed but the reason.

@@ -31,10 +31,26 @@ It prints the cuts for each sheet, and then compares the sheets used:
 For cut 3, take piece 2a, set the back gauge to 200, and cut across its 900 side. Piece 3a drops,
 and 3b stays under the clamps. A finished piece is marked `for` its exercise, or `leftover`.
 
-It exits with 1 if the week is invalid or can't be cut, 2 for a wrong option or an unreadable file,
-3 if output was lost, and 4 if the C module's answer fails a check. If the module crashes or returns
-a number that's out of range, or the search breaks a rule, it prints no cuts and exits with 101. A
-pipe that's closed before all the output is written ends it quietly with 141.
+## The rack of offcuts
+
+    tmp/main --blade 1250 --hold 40 --sheet 2000x1000 --rack examples/rack.csv \
+      --keep 200x200 --next-rack next.csv examples/week.csv
+
+- `--rack` is a CSV file with the columns `pieces`, `length`, `width` and `thickness`. Its offcuts
+  are cut first, and listed before each thickness's sheets. Now and Sheets mm2 count only new
+  sheets, and a last column, Offcuts mm2, has the whole area of the offcuts that are used.
+- `--keep` and `--next-rack` go together, with or without `--rack`. A leftover of at least that
+  size, either way round, is marked `to rack`. Once the whole list is printed, the file is replaced
+  with those pieces and every untouched offcut. It can't be the rack or the week's file, so a
+  corrected week can be planned again from the same rack.
+
+## Exit codes
+
+It exits with 1 if the week or the rack is invalid or the week can't be cut, 2 for a wrong option or
+an unreadable file, 3 if output was lost or the next rack wasn't saved, and 4 if the C module's
+answer fails a check. If the module crashes or returns a number that's out of range, or the search
+breaks a rule, it prints no cuts and exits with 101. A pipe that's closed before all the output is
+written ends it quietly with 141.
 
 ## What's proved, checked and tested
 
@@ -44,32 +60,47 @@ past the checks unless these hold, but only tested that the proposals do pass:
 - Every cut fits the blade, and leaves a part that's large enough to hold.
 - Each exercise is planned once, on its own thickness, and gets exactly its plates in its size. No
   other thickness is planned.
-- Every sheet that's counted, before or now, gives at least one plate.
+- Every sheet or offcut that's counted, before or now, gives at least one plate.
+- The rules above hold for offcuts as for sheets, and the plates are counted over both together.
+- Every offcut that's cut is on the rack, in that thickness, and none is used twice.
+- No thickness takes more new sheets than it would without the rack.
+- No plate comes from a new sheet while an untouched offcut could give it in two cuts or fewer.
 
-**Proved,** from the week and the options as they were read, to each thickness's numbers in the table:
-- Each thickness is planned on its own size of sheet, or on the general one if it has none, and for
-  the blade and hold that were given. A sheet is only reported missing for a thickness of the week
-  that has neither.
+**Proved,** from the week, the rack and the options as they were read, to each thickness's numbers in
+the table and the counts for the next rack:
+- Each thickness's new sheets are of its own size, or of the general one if it has none, and it's
+  planned for the blade and hold that were given. A sheet is only reported missing for a thickness
+  of the week that has neither.
 - An exercise is only said not to fit if the C module refused it, on that thickness's sheet.
 - The Plates figure is the area that the exercises asked for. With the Leftovers figure, it adds up
-  to the area of the sheets that are used.
+  to the Sheets and Offcuts figures, which are the areas of the new sheets and offcuts used.
 - The Before figure is the C module's count for the same plates, sheet and shear.
-- No thickness takes more sheets than that. The search's plan is chosen unless it does worse, and
-  then the old strips are kept. Saved is the difference.
+- No thickness takes more sheets than that, and Saved is the difference. The plan without the rack
+  is the search's unless it does worse, and then the old strips are kept. That plan is always made
+  first, so a rack can't get a refused week through.
 - Each chosen plan, and no other, is made into a list of cuts, and the table is made from the same
   plans. No cut is printed until the whole week has been planned.
+- The next rack is exactly the old one, less the offcuts that those plans use, plus every copy of
+  their leftovers that are at least the size to keep. It's only saved after the list is printed,
+  and the program writes no other file.
 
 **Only tested:**
 - That the C module lays the strips that NOTES.md describes, wastes no more than they do, and
   refuses only the plates that they can't give. As the program runs, a half-empty sheet or a wrong
   refusal would go unnoticed. Its strips are compared one by one with a plain model's in
   src/old_layout.tests, and test/follow_cuts.py recounts the Before figure, even for huge weeks.
-- Reading the week and the options, and the exit codes.
+- Reading the week, the rack and the options, and the exit codes.
 - Turning the plans and their figures into text, printing each once, and adding up the Total row.
-  test/follow_cuts.py follows the printed cuts and checks every rule again.
-- That the search finishes, saves sheets, prefers a large leftover and always gives the same cuts.
+  test/follow_cuts.py follows the printed cuts and checks every rule again. test/follow_rack.py does
+  that with racks, and compares the next rack's file with the pieces marked `to rack`.
+- Writing the next rack as CSV, noticing that its file is an input, and leaving it as it was after a
+  failure. The tests try a crash, a power cut and a failing disk at each step of saving.
+- That the search finishes, saves sheets, has the preferences in NOTES.md and always gives the same
+  cuts.
 
-The search doesn't promise the fewest sheets possible. It takes up to about a second for each
-thickness of a school's week. Beyond about 1,000 exercises of one thickness, the time grows with the
-square of their number: 20,000 take 25 seconds with up to 5 plates each, and 6 minutes with up to
-500. Memory grows by about 500 bytes for each cut that's listed, without a limit.
+The search doesn't promise the fewest sheets possible, or the best use of the rack. It takes up to
+about a second for each thickness of a school's week. Beyond about 1,000 exercises of one thickness,
+the time grows with the square of their number: 20,000 take 25 seconds with up to 5 plates each, and
+6 minutes with up to 500. Memory grows by about 500 bytes for each cut that's listed, without a
+limit. A rack of 200 offcuts adds less than a second for each thickness. 10,000 exercises with
+10,000 offcuts take about nine times as long as without them.
