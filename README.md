@@ -66,7 +66,8 @@ past the checks unless these hold, but only tested that the proposals do pass:
 - No thickness takes more new sheets than it would without the rack.
 - No plate comes from a new sheet while an untouched offcut could give it in two cuts or fewer.
 
-**Proved,** from the week, the rack and the options as they were read, to each thickness's numbers in
+**Proved,** from the week, the rack and the options as they were read, to each thickness's numbers
+in
 the table and the counts for the next rack:
 - Each thickness's new sheets are of its own size, or of the general one if it has none, and it's
   planned for the blade and hold that were given. A sheet is only reported missing for a thickness
@@ -77,12 +78,11 @@ the table and the counts for the next rack:
 - The Before figure is the C module's count for the same plates, sheet and shear.
 - No thickness takes more sheets than that, and Saved is the difference. The plan without the rack
   is the search's unless it does worse, and then the old strips are kept. That plan is always made
-  first, so a rack can't get a refused week through.
+  first, so a rack can't get a refused week through. With no offcuts, it's the plan that's chosen.
 - Each chosen plan, and no other, is made into a list of cuts, and the table is made from the same
   plans. No cut is printed until the whole week has been planned.
 - The next rack is exactly the old one, less the offcuts that those plans use, plus every copy of
-  their leftovers that are at least the size to keep. It's only saved after the list is printed,
-  and the program writes no other file.
+  their leftovers that are at least the size to keep. It's only saved after the list is printed.
 
 **Only tested:**
 - That the C module lays the strips that NOTES.md describes, wastes no more than they do, and

@@ -143,6 +143,7 @@ pub spec fn is_replanned(plans: Comparison, alone: Comparison, rack: Rack) -> Bo
     and plans.now.sheets_used() <= alone.now.sheets_used()
     and reuse.is_within(plans.now, rack)
     and reuse.uses_rack_first(plans.now, rack)
+    and if rack.pieces.is_empty() { plans.now == alone.now }
 }
 
 fn replan(take alone: Comparison, rack: Rack) -> Comparison {

@@ -52,6 +52,9 @@ fn grid_count(sheet: Rect, plate: Rect) -> Int {
 
 fn search(take alone: Plan, piles: [Pile]) -> Plan {
   claim if succeeds { result.job == alone.job }
+  claim if succeeds and piles.is_empty() { result == alone }
+
+  if piles.is_empty() { return alone }
 
   job = alone.job
   by_area = picking.search(job, piles, plate => plate.area())
@@ -156,6 +159,7 @@ pub fn lay_out(take alone: Plan, rack: Rack) -> Plan uses nothing {
   claim result.job == alone.job
   claim result.sheets_used() <= alone.sheets_used()
   claim is_within(result, rack) and uses_rack_first(result, rack)
+  claim if rack.pieces.is_empty() { result == alone }
 
   most_sheets = alone.sheet_count()
   piles = rack.piles().filter(pile => pile.offcut.thickness == alone.job.batch.thickness)
