@@ -67,8 +67,7 @@ past the checks unless these hold, but only tested that the proposals do pass:
 - No plate comes from a new sheet while an untouched offcut could give it in two cuts or fewer.
 
 **Proved,** from the week, the rack and the options as they were read, to each thickness's numbers
-in
-the table and the counts for the next rack:
+in the table and the counts for the next rack:
 - Each thickness's new sheets are of its own size, or of the general one if it has none, and it's
   planned for the blade and hold that were given. A sheet is only reported missing for a thickness
   of the week that has neither.
