@@ -1,9 +1,7 @@
 # Notes
 
 ## Open questions
-- **What if the rack comes to more than 2,147,483,647 pieces of one size?** A row can't say more
-  than that, but rows add up, and next week's rack has one row for each size. The true count is
-  written, so that no offcut is lost, and that row has to be split by hand before it's read again.
+None.
 
 ## Rules that must always hold
 1. Every cut goes right across a piece that's really there, and no piece is used twice.
@@ -21,6 +19,8 @@
 11. No plate comes from a new sheet while an untouched offcut could give it in two cuts or fewer.
 12. Next week's rack is replaced whole, only after the whole list is printed, and never over the
     rack or the week that was read.
+13. `--by-gauge` changes only the order and the numbering of the cuts. None is added, lost or
+    altered.
 
 Rules 1 to 4 hold for offcuts as they do for sheets.
 
@@ -46,6 +46,10 @@ Rules 1 to 4 hold for offcuts as they do for sheets.
 - The blade takes no steel, sheets' edges aren't trimmed, and there are as many sheets as needed.
   There's no largest sheet.
 - Cuts are numbered from 1 on each sheet or offcut. Those that are cut alike are listed once.
+- With `--by-gauge`, a cut still waits for the cut that makes its piece. So the gauge may come back
+  to a setting, and a sheet isn't promised the fewest settings possible.
+- The headings are those of the list without `--by-gauge`. Two sheets whose cuts differ only in
+  their order stay apart, even if they then read the same.
 - Each thickness's offcuts come before its sheets, longest first, then widest, with the longer side
   as the length. They're numbered apart from the sheets.
 - The first row that isn't empty has to name each of the five columns once, even in an empty week.
