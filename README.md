@@ -43,6 +43,9 @@ and 3b stays under the clamps. A finished piece is marked `for` its exercise, or
   size, either way round, is marked `to rack`. Once the whole list is printed, the file is replaced
   with those pieces and every untouched offcut. It can't be the rack or the week's file, so a
   corrected week can be planned again from the same rack.
+- A row of the rack can have at most 2,147,483,647 pieces, but rows of one size add up. If the next
+  rack has more than that of one size, the true count is written, and that row has to be split by
+  hand before it's read again.
 
 ## Exit codes
 

@@ -57,6 +57,12 @@ test "a rack is written with one row for each size, and no trailing zeros" {
   expect Rack.new().csv_text() == header
 }
 
+test "more pieces than a row can have are written as their true count, which is then refused" {
+  written = read(header + "2147483647,90,45,3\n1,45,90,3\n").csv_text()
+  expect written == header + "2147483648,90,45,3\n"
+  expect problem(written) == "pieces: must be 0 to 2147483647, on line 2"
+}
+
 test "a rack reads back as it's written" (rows: Map<Offcut, Count>) {
   var rack = Rack.new()
   for offcut, pieces in rows { rack.add(offcut, pieces) }
