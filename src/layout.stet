@@ -103,6 +103,9 @@ pub fn Layout.keep_as_plate(edit self, piece: Size, exercise: Size) {
   @pieces[piece] = Piece { size, fate: :plate(exercise) }
 }
 
+// The back gauge's setting for a cut, which is the size of the part that drops.
+pub fn Layout.gauge(self, cut: Size) -> Mm { @pieces[2 * cut + 1].size.along(@cuts[cut].side) }
+
 // Returns the area of the plates, and then that of the leftovers.
 pub fn Layout.areas(self) -> (Int, Int) {
   claim result.0 == @pieces.sum(piece => plate_area(piece))
