@@ -31,6 +31,19 @@ It prints the cuts for each sheet, and then compares the sheets used:
 For cut 3, take piece 2a, set the back gauge to 200, and cut across its 900 side. Piece 3a drops,
 and 3b stays under the clamps. A finished piece is marked `for` its exercise, or `leftover`.
 
+## Grouping the cuts by gauge setting
+
+The list finishes one strip before it cuts the next. `--by-gauge` reorders each sheet's or offcut's
+cuts so that the back gauge moves less often:
+
+- The gauge stays at one setting while there's a piece to cut at it. It starts at, and then moves
+  to, the longest setting for which there is one.
+- Cuts at one setting go in their usual order, whatever their Across figure.
+- The cuts are numbered from 1 in the new order, and the pieces are named from those numbers.
+
+Each sheet or offcut is still finished before the next is begun. The cuts themselves, the headings,
+the table and the next rack are the same as without it.
+
 ## The rack of offcuts
 
     tmp/main --blade 1250 --hold 40 --sheet 2000x1000 --rack examples/rack.csv \

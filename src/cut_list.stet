@@ -1,17 +1,19 @@
 // The numbered cuts that the operator follows.
 import unicode
+import ./gauge_order
 import ./next_rack { Keep }
 import ./plan { Plan, Run, Source }
 import ./week { Exercise, thickness_text }
 
-// Cut 7 makes 7a, which drops, and 7b, which is held.
-fn label(source: Source, piece: Size) -> Text {
+// Cut 7 makes 7a, which drops, and 7b, which is held. `numbers` has the number that each of the
+// layout's cuts is listed under.
+fn label(source: Source, piece: Size, numbers: [Int]) -> Text {
   if piece == 0 { return source.name }
-  "{(piece + 1) / 2}{if piece % 2 == 1 { "a" } else { "b" }}"
+  "{numbers[(piece - 1) / 2]}{if piece % 2 == 1 { "a" } else { "b" }}"
 }
 
-fn describe(run: Run, piece: Size, exercises: [Exercise], keep: Keep?) -> Text {
-  named = "{label(run.source, piece)} {run.layout.pieces[piece].size}"
+fn describe(run: Run, piece: Size, numbers: [Int], exercises: [Exercise], keep: Keep?) -> Text {
+  named = "{label(run.source, piece, numbers)} {run.layout.pieces[piece].size}"
   match run.layout.pieces[piece].fate {
     :divided(_) => named
     :leftover if keep is some(least) and least.racks(run.layout.pieces[piece]) => "{named} to rack"
@@ -20,45 +22,56 @@ fn describe(run: Run, piece: Size, exercises: [Exercise], keep: Keep?) -> Text {
   }
 }
 
-fn cuts_text(run: Run, exercises: [Exercise], keep: Keep?) -> Text {
+fn cuts_text(run: Run, exercises: [Exercise], keep: Keep?, by_gauge: Bool) -> Text {
   layout = run.layout
   if layout.cuts.is_empty() {
-    return unicode.format_table([["No cuts: {describe(run, 0, exercises, keep)}"]], [])
+    return unicode.format_table([["No cuts: {describe(run, 0, [], exercises, keep)}"]], [])
   }
 
+  count = layout.cuts.size
+  order = if by_gauge { gauge_order.of(layout) } else { List.filled_by(count, n => Size(n)) }
+  var numbers = List.filled(count, 0)
+  for at, n in order { numbers[n] = at + 1 }
+
   var rows: List<List<Text>> = [["Cut", "Piece", "Gauge", "Across", "Drops", "Held"]]
-  for n, cut in layout.cuts {
-    dropped = layout.pieces[2 * n + 1].size
+  for n in order {
+    cut = layout.cuts[n]
     rows.push([
-      "{n + 1}",
-      "{label(run.source, cut.piece)} {layout.pieces[cut.piece].size}",
-      "{dropped.along(cut.side)}",
-      "{dropped.along(cut.side.other())}",
-      describe(run, 2 * n + 1, exercises, keep),
-      describe(run, 2 * n + 2, exercises, keep),
+      "{numbers[n]}",
+      "{label(run.source, cut.piece, numbers)} {layout.pieces[cut.piece].size}",
+      "{layout.gauge(n)}",
+      "{layout.pieces[2 * n + 1].size.along(cut.side.other())}",
+      describe(run, 2 * n + 1, numbers, exercises, keep),
+      describe(run, 2 * n + 2, numbers, exercises, keep),
     ])
   }
 
   unicode.format_table(rows, [:right, :left, :right, :right])
 }
 
+// The sheets or offcuts under one heading. `run` is the position of the first of their runs.
+data Alike { run: Size, copies: Int = 0 }
+
 // Lists the plan's sheets, or its offcuts, which are numbered separately.
-fn source_text(plan: Plan, source: Source, keep: Keep?) -> Text {
+fn source_text(plan: Plan, source: Source, keep: Keep?, by_gauge: Bool) -> Text {
+  exercises = plan.job.batch.exercises
   longest_first = List.filled_by(plan.runs.size, at => at).sorted_by(at => {
     (-plan.runs[at].layout.sheet.length, -plan.runs[at].layout.sheet.width)
   })
 
-  // Two runs are cut alike if an exercise has two rows of one size.
-  var copies_by_cuts = Map<Text, Int>(), total = 0
+  // Two runs are cut alike if an exercise has two rows of one size. They're compared in their own
+  // order, since ordering by gauge could make others read the same, and so change the headings.
+  var alike_by_cuts = Map<Text, Alike>(), total = 0
   for at in longest_first {
     run = plan.runs[at]
     if run.source != source { continue }
-    copies_by_cuts.get_or_insert(cuts_text(run, plan.job.batch.exercises, keep), 0) += run.copies
+    cuts = cuts_text(run, exercises, keep, by_gauge: false)
+    alike_by_cuts.get_or_insert(cuts, Alike { run: at }).copies += run.copies
     total += run.copies
   }
 
   var output = "", done = 0
-  for cuts, copies in copies_by_cuts {
+  for cuts, Alike { run, copies } in alike_by_cuts {
     numbers = if copies == 1 {
       "{source.name} {done + 1} of {total}"
     } else {
@@ -66,7 +79,7 @@ fn source_text(plan: Plan, source: Source, keep: Keep?) -> Text {
     }
 
     output.add("{thickness_text(plan.job.batch.thickness)}, {numbers}\n")
-    output.add(cuts)
+    output.add(if by_gauge { cuts_text(plan.runs[run], exercises, keep, by_gauge) } else { cuts })
     output.add("\n")
     done += copies
   }
@@ -74,6 +87,6 @@ fn source_text(plan: Plan, source: Source, keep: Keep?) -> Text {
   output
 }
 
-pub fn text(plan: Plan, keep: Keep?) -> Text {
-  source_text(plan, :offcut, keep) + source_text(plan, :sheet, keep)
+pub fn text(plan: Plan, keep: Keep?, by_gauge: Bool) -> Text {
+  source_text(plan, :offcut, keep, by_gauge) + source_text(plan, :sheet, keep, by_gauge)
 }

@@ -1,4 +1,5 @@
-// plates --blade MM --hold MM --sheet SIZE... [--rack FILE] [--next-rack FILE --keep SIZE] [FILE]
+// plates --blade MM --hold MM --sheet SIZE... [--rack FILE] [--next-rack FILE --keep SIZE]
+//        [--by-gauge] [FILE]
 //
 // Reads the week's exercises, and prints the cuts that make their plates, and compares the sheets
 // that they take with the old module's. It cuts from a rack of offcuts first, and can write next
@@ -24,6 +25,7 @@ data Options {
   rack: cli.File?,       // CSV of offcuts, with the columns pieces, length, width and thickness
   next_rack: cli.File?,  // where to write the rack as it will be after these cuts
   keep: Keep?,           // the smallest leftover that goes on it, such as 200x200
+  by_gauge: Bool,        // group each sheet's or offcut's cuts by their gauge setting
 } where (next_rack is none) == (keep is none), "--next-rack and --keep go together"
 
 Options is cli.Cli {
@@ -33,7 +35,8 @@ Options is cli.Cli {
   sheets as "--sheet SIZE",
   rack as "--rack FILE",
   next_rack as "--next-rack FILE",
-  keep as "--keep SIZE"
+  keep as "--keep SIZE",
+  by_gauge as "--by-gauge"
 }
 
 table Cause        | exit_code: u8 {
@@ -154,21 +157,24 @@ fn run(options: Options) {
   claim never uses Stdout except [io.with_stdout]
 
   // The cuts are those of the chosen plans, with none left out, and the table is of the same plans.
-  claim before cut_list.text(listed, _) {
+  claim before cut_list.text(listed, _, _) {
     last planner.use_rack returned planned and any plans in planned { listed == plans.now }
   }
 
   claim if succeeds {
     last planner.use_rack returned planned
-      and every plans in planned { cut_list.text(plans.now, _) called }
+      and every plans in planned { cut_list.text(plans.now, _, _) called }
   }
 
   claim before summary.text(shown, _) {
     last planner.use_rack returned planned and shown == planned
   }
 
+  // The cuts are ordered by gauge if that was asked for, and only then.
+  claim before cut_list.text(_, _, by_gauge) { by_gauge == options.by_gauge }
+
   // Next week's rack comes from the same rack, plans and size to keep as the list.
-  claim before cut_list.text(_, keep) { keep == options.keep }
+  claim before cut_list.text(_, keep, _) { keep == options.keep }
   claim before next_rack.after(on_rack, cut, keep) {
     (last read_rack returned listed and identical(on_rack, listed))
       and (last planner.use_rack returned planned and cut == planned)
@@ -197,7 +203,10 @@ fn run(options: Options) {
 
   comparisons = planner.use_rack(without_rack, offcuts)
   io.with_stdout(print => {
-    for plans in comparisons { print(cut_list.text(plans.now, options.keep)) }
+    for plans in comparisons {
+      print(cut_list.text(plans.now, options.keep, options.by_gauge))
+    }
+
     print(summary.text(comparisons, has_rack: options.rack is not none))
   }) catch e {
     fail Failure { cause: :output_lost, message: "the output is incomplete: {e}" }
