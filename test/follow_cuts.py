@@ -115,7 +115,7 @@ def csv_text(header, rows):
     return "".join(",".join(map(str, row)) + "\n" for row in [[header], *rows])
 
 
-def run(week, stock, blade, hold, rack=None, keep=None):
+def run(week, stock, blade, hold, rack=None, keep=None, by_gauge=False):
     """Runs the program on a week.
 
     Each row of `week` is a name, plates, length, width and thickness. `stock` has the size of sheet
@@ -131,6 +131,8 @@ def run(week, stock, blade, hold, rack=None, keep=None):
         options += ["--rack", "rack.csv"]
     if keep:
         options += ["--keep", f"{keep[0]}x{keep[1]}", "--next-rack", "next.csv"]
+    if by_gauge:
+        options += ["--by-gauge"]
     command = [os.environ["PROGRAM"], *options]
     return subprocess.run(command, input=text, text=True, capture_output=True)
 
@@ -220,6 +222,15 @@ def random_week(rng, exercises, most_plates):
         (f"Joint {rng.randrange(exercises)}", rng.randint(1, most_plates), rng.randint(60, 700),
          rng.randint(20, 400), rng.choice(["1.5", "10"]))
         for _ in range(exercises)
+    ]
+
+
+def random_rack(rng, rows, most_pieces):
+    # Some are too large for the blade, too narrow to hold, or of a thickness that isn't needed.
+    return [
+        (rng.randint(0, most_pieces), rng.randint(30, 1500), rng.randint(30, 1400),
+         rng.choice(["1.5", "10", "10", "12"]))
+        for _ in range(rows)
     ]
 
 

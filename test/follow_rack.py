@@ -6,17 +6,7 @@ import time
 from pathlib import Path
 
 sys.dont_write_bytecode = True
-from follow_cuts import USUAL, check, old_strips, random_week, run
-
-
-def random_rack(rng, rows, most_pieces):
-    # Some are too large for the blade, too narrow to hold, or of a thickness that isn't needed.
-    return [
-        (rng.randint(0, most_pieces), rng.randint(30, 1500), rng.randint(30, 1400),
-         rng.choice(["1.5", "10", "10", "12"]))
-        for _ in range(rows)
-    ]
-
+from follow_cuts import USUAL, check, old_strips, random_rack, random_week, run
 
 rng = random.Random(1)
 
