@@ -98,6 +98,8 @@ in the table and the counts for the next rack:
   plans. No cut is printed until the whole week has been planned.
 - The next rack is exactly the old one, less the offcuts that those plans use, plus every copy of
   their leftovers that are at least the size to keep. It's only saved after the list is printed.
+- The order for `--by-gauge` has each of a sheet's or offcut's cuts exactly once, and none comes
+  before the cut that makes its piece. Printing the cuts in that order is only tested.
 
 **Only tested:**
 - That the C module lays the strips that NOTES.md describes, wastes no more than they do, and
@@ -108,6 +110,9 @@ in the table and the counts for the next rack:
 - Turning the plans and their figures into text, printing each once, and adding up the Total row.
   test/follow_cuts.py follows the printed cuts and checks every rule again. test/follow_rack.py does
   that with racks, and compares the next rack's file with the pieces marked `to rack`.
+- That `--by-gauge` picks the settings as described, renames the pieces to match, and prints nothing
+  else differently. Its order is compared with a plain model's in src/gauge_order.tests, and
+  test/follow_gauge.py reorders the usual list by hand and compares the two.
 - Writing the next rack as CSV, noticing that its file is an input, and leaving it as it was after a
   failure. The tests try a crash, a power cut and a failing disk at each step of saving.
 - That the search finishes, saves sheets, has the preferences in NOTES.md and always gives the same

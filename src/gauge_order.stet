@@ -1,38 +1,94 @@
 // Puts a sheet's cuts in an order that seldom moves the back gauge.
+part proofs/gauge_order
+
 import ./layout { Layout }
+
+// The cuts whose pieces have been made. One that's longer than the setting is set aside until the
+// gauge has to move, so that it doesn't come to the top of the heap.
+type Ready { heap: Heap<Size> = Heap(), set_aside: List<Size> = [], setting: Int = 0 }
+
+spec fn Ready.count(self, cut: Size) -> Int {
+  @heap.items().count_of(cut) + @set_aside.count_of(cut)
+}
 
 // The longer setting goes first, and then the cut that's earlier in the layout.
 fn goes_first(layout: Layout, a: Size, b: Size) -> Bool {
   (-layout.gauge(a), a) < (-layout.gauge(b), b)
 }
 
-// Returns positions in `layout.cuts`. The gauge stays where it is while there's a piece to cut at
-// that setting, and then moves to the longest setting for which there is one.
-pub fn of(layout: Layout) -> List<Size> {
-  var order = List<Size>()
+// Adds the cut that divides a new piece, if there is one.
+fn Ready.add_piece(edit self, layout: Layout, piece: Size) {
+  claim every cut: Size {
+    @count(cut)
+      == (old self).count(cut) + if layout.pieces[piece].fate == :divided(cut) { 1 } else { 0 }
+  }
 
-  // These are the cuts whose pieces have been made. One that's longer than the setting is set aside
-  // until the gauge has to move, so that it doesn't come to the top of the heap.
-  var ready = Heap<Size>(), set_aside = List<Size>()
-  if not layout.cuts.is_empty() { set_aside.push(0) }
+  :divided(cut) = layout.pieces[piece].fate else return
+  if layout.gauge(cut) > @setting {
+    @set_aside.push(cut)
+  } else {
+    @heap.push(cut, (a, b) => goes_first(layout, a, b))
+  }
+}
 
-  loop {
-    while set_aside.pop() is some(cut) { ready.push(cut, (a, b) => goes_first(layout, a, b)) }
-    setting = layout.gauge(ready.peek() else break)
+// The gauge stays where it is while there's a cut at that setting, and then moves to the longest.
+fn Ready.take_next(edit self, layout: Layout) -> Size? {
+  claim every cut: Size {
+    @count(cut) == (old self).count(cut) - if result == cut { 1 } else { 0 }
+  }
 
-    while ready.peek() is some(top) and layout.gauge(top) == setting {
-      cut = ready.pop((a, b) => goes_first(layout, a, b)) else panic("the heap has a top")
-      order.push(cut)
-      for piece in [2 * cut + 1, 2 * cut + 2] {
-        :divided(next) = layout.pieces[piece].fate else continue
-        if layout.gauge(next) > setting {
-          set_aside.push(next)
-        } else {
-          ready.push(next, (a, b) => goes_first(layout, a, b))
-        }
-      }
+  claim if result is none {
+    every cut: Size { @count(cut) == 0 }
+  }
+
+  can_stay = @heap.peek() is some(top) and layout.gauge(top) == @setting
+  if not can_stay {
+    while @set_aside.pop() is some(longer) {
+      invariant every cut: Size { @count(cut) == (old self).count(cut) }
+
+      @heap.push(longer, (a, b) => goes_first(layout, a, b))
     }
   }
 
+  next = try @heap.pop((a, b) => goes_first(layout, a, b))
+  @setting = layout.gauge(next)
+  next
+}
+
+// Whether the piece that `cut` divides is the sheet, or comes from one of the cuts that are `done`.
+spec fn has_its_piece(layout: Layout, cut: Int, done: [Size]) -> Bool {
+  piece = layout.cuts[cut].piece
+  piece == 0 or any maker in done { piece == 2 * maker + 1 or piece == 2 * maker + 2 }
+}
+
+// Returns positions in `layout.cuts`.
+pub fn of(layout: Layout) -> List<Size> {
+  // No cut is added, lost or made twice.
+  claim every cut: Size {
+    result.count_of(cut) == if cut < layout.cuts.size { 1 } else { 0 }
+  }
+
+  // Nobody is asked to cut a piece that isn't there yet.
+  claim every at, cut in result { has_its_piece(layout, cut, result[..at]) }
+
+  var order = List<Size>(), ready = Ready {}
+  ready.add_piece(layout, 0)
+  loop {
+    invariant every cut: Size {
+      order.count_of(cut) + ready.count(cut) == times_due(layout, cut, order)
+    }
+
+    invariant every at, cut in order {
+      cut < layout.cuts.size and has_its_piece(layout, cut, order[..at])
+    }
+
+    next = ready.take_next(layout) else break
+    proof one_more_cut(layout, order, next)
+    order.push(next)
+    ready.add_piece(layout, 2 * next + 1)
+    ready.add_piece(layout, 2 * next + 2)
+  }
+
+  proof none_is_left(layout, order, layout.cuts.size)
   order
 }

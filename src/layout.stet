@@ -24,6 +24,11 @@ pub type Layout {
     cut.piece <= 2 * n and @pieces[cut.piece].fate == :divided(n)
   }
 
+  // A piece is only marked as divided by its own cut.
+  claim every at, piece in @pieces {
+    if piece.fate is :divided(n) { n < @cuts.size and @cuts[n].piece == at }
+  }
+
   // Each cut crosses its whole piece and fits the blade.
   claim every n, cut in @cuts {
     is_cut_across(
