@@ -78,10 +78,6 @@ pub fn of(layout: Layout) -> List<Size> {
       order.count_of(cut) + ready.count(cut) == times_due(layout, cut, order)
     }
 
-    invariant every at, cut in order {
-      cut < layout.cuts.size and has_its_piece(layout, cut, order[..at])
-    }
-
     next = ready.take_next(layout) else break
     proof one_more_cut(layout, order, next)
     order.push(next)

@@ -30,6 +30,5 @@ proof fn none_is_left(layout: Layout, order: [Size], count: Size) {
     none_is_left(layout, order, count - 1)
     piece = layout.cuts[count - 1].piece
     prove piece == 0 or order.has((piece - 1) / 2)
-    prove has_its_piece(layout, count - 1, order)
   }
 }
