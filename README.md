@@ -121,6 +121,6 @@ in the table and the counts for the next rack:
 The search doesn't promise the fewest sheets possible, or the best use of the rack. It takes up to
 about a second for each thickness of a school's week. Beyond about 1,000 exercises of one thickness,
 the time grows with the square of their number: 20,000 take 25 seconds with up to 5 plates each, and
-6 minutes with up to 500. Memory grows by about 500 bytes for each cut that's listed, without a
-limit. A rack of 200 offcuts adds less than a second for each thickness. 10,000 exercises with
-10,000 offcuts take about nine times as long as without them.
+6 minutes with up to 500. Memory grows by about 500 bytes for each cut that's listed, or 600 with
+`--by-gauge`, without a limit. A rack of 200 offcuts adds less than a second for each thickness.
+10,000 exercises with 10,000 offcuts take about nine times as long as without them.
