@@ -70,51 +70,55 @@ written ends it quietly with 141.
 
 ## What's proved, checked and tested
 
-**Checked on every run.** The C module and the search only propose. It's proved that no plan gets
-past the checks unless these hold, but only tested that the proposals do pass:
+The proofs are about the plan that the program works out. Reading your files and options, and
+turning the plan into the text that you see, are only tested. That includes each cut's Gauge and
+Across figures, and the names and marks of its pieces.
+
+**Checked on every run.** The C module and the search propose cuts, and the program checks them.
+It's proved that a plan only passes if it keeps these rules, for sheets and offcuts alike. That the
+proposals do pass is only tested.
 - Every cut crosses a whole piece that exists by then, and no piece is used twice.
 - Every cut fits the blade, and leaves a part that's large enough to hold.
-- Each exercise is planned once, on its own thickness, and gets exactly its plates in its size. No
-  other thickness is planned.
+- Each exercise gets exactly its plates, in its size and thickness. No other plates are cut.
 - Every sheet or offcut that's counted, before or now, gives at least one plate.
-- The rules above hold for offcuts as for sheets, and the plates are counted over both together.
 - Every offcut that's cut is on the rack, in that thickness, and none is used twice.
 - No thickness takes more new sheets than it would without the rack.
 - No plate comes from a new sheet while an untouched offcut could give it in two cuts or fewer.
 
-**Proved,** from the week, the rack and the options as they were read, to each thickness's numbers
-in the table and the counts for the next rack:
-- Each thickness's new sheets are of its own size, or of the general one if it has none, and it's
-  planned for the blade and hold that were given. A sheet is only reported missing for a thickness
-  of the week that has neither.
-- An exercise is only said not to fit if the C module refused it, on that thickness's sheet.
-- The Plates figure is the area that the exercises asked for. With the Leftovers figure, it adds up
-  to the Sheets and Offcuts figures, which are the areas of the new sheets and offcuts used.
-- The Before figure is the C module's count for the same plates, sheet and shear.
-- No thickness takes more sheets than that, and Saved is the difference. The plan without the rack
-  is the search's unless it does worse, and then the old strips are kept. That plan is always made
-  first, so a rack can't get a refused week through. With no offcuts, it's the plan that's chosen.
-- Each chosen plan, and no other, is made into a list of cuts, and the table is made from the same
-  plans. No cut is printed until the whole week has been planned.
-- The next rack is exactly the old one, less the offcuts that those plans use, plus every copy of
-  their leftovers that are at least the size to keep. It's only saved after the list is printed.
-- The order for `--by-gauge` has each of a sheet's or offcut's cuts exactly once, and none comes
-  before the cut that makes its piece. Printing the cuts in that order is only tested.
+**Proved:**
+- The plan is for the blade and hold that you gave. Each thickness's new sheets are of its own size,
+  or of the general size if it has none.
+- A week is only refused for a missing `--sheet` if one of its thicknesses has neither size. It's
+  only refused for a plate that doesn't fit if the C module refused that plate on its sheet.
+- A week that's refused without a rack is refused with one. An empty rack doesn't change the plan.
+- In each thickness's row of the table, Plates is the area that the exercises asked for, and Sheets
+  and Offcuts are the areas used. Plates plus Leftovers equals Sheets plus Offcuts.
+- Before is the C module's count of sheets for the same plates, sheet and shear. Now is never more
+  than Before, and Saved is the difference.
+- Without a rack, the search's plan is chosen unless the old strips take fewer sheets.
+- The list of cuts, the table and the next rack are all made from the same plans, with no thickness
+  left out. Nothing is printed until the whole week has been planned.
+- The next rack is exactly the old one, less the offcuts used, plus every leftover that's at least
+  the size to keep. It's only saved after the list is printed.
+- The order for `--by-gauge` has each cut exactly once, and never before the cut that makes its
+  piece.
 
 **Only tested:**
-- That the C module lays the strips that NOTES.md describes, wastes no more than they do, and
-  refuses only the plates that they can't give. As the program runs, a half-empty sheet or a wrong
-  refusal would go unnoticed. Its strips are compared one by one with a plain model's in
-  src/old_layout.tests, and test/follow_cuts.py recounts the Before figure, even for huge weeks.
-- Reading the week, the rack and the options, and the exit codes.
-- Turning the plans and their figures into text, printing each once, and adding up the Total row.
+- That the C module lays the strips that NOTES.md describes, and refuses only the plates that they
+  can't give. If it wasted steel or wrongly refused a plate, nothing would notice as the program
+  runs. Its strips are compared with a plain model's in src/old_layout.tests, and
+  test/follow_cuts.py recounts the Before figure, even for huge weeks.
+- Reading the week, the rack and the options, the wording of refusals, and the exit codes.
+- That the printed list and table show the plan, once and in full, and that the Total row adds up.
   test/follow_cuts.py follows the printed cuts and checks every rule again. test/follow_rack.py does
   that with racks, and compares the next rack's file with the pieces marked `to rack`.
-- That `--by-gauge` picks the settings as described, renames the pieces to match, and prints nothing
-  else differently. Its order is compared with a plain model's in src/gauge_order.tests, and
-  test/follow_gauge.py reorders the usual list by hand and compares the two.
-- Writing the next rack as CSV, noticing that its file is an input, and leaving it as it was after a
-  failure. The tests try a crash, a power cut and a failing disk at each step of saving.
+- That `--by-gauge` picks the settings as described, prints the cuts in that order, renames the
+  pieces to match, and changes nothing else. Its order is compared with a plain model's in
+  src/gauge_order.tests, and test/follow_gauge.py compares its list with the usual one.
+- Writing the next rack's file, and leaving it as it was after a failure. The tests try a crash, a
+  power cut and a failing disk at each step of saving.
+- That the next rack doesn't replace the rack or the week. A file that's piped in, as by `cat`,
+  isn't protected.
 - That the search finishes, saves sheets, has the preferences in NOTES.md and always gives the same
   cuts.
 
