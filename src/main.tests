@@ -326,6 +326,27 @@ test "the next rack can't replace the rack or the week" with scenarios {
   })
 }
 
+test "forgetting --rack doesn't lose the rack" with scenarios {
+  with_tool(() => {
+    write_file("rack.csv", rack_header + "1,400,100,3\n")
+    result = run_command("{shop_options} --keep 200x200 --next-rack rack.csv week.csv")
+    expect result.exit_code == 2 and result.stdout == "" and result.stderr.contains("no --rack")
+    expect read_file("rack.csv") == rack_header + "1,400,100,3\n"
+  })
+}
+
+test "a week that's piped in isn't replaced" with scenarios {
+  with_tool(() => {
+    week = header + "Lap,2,200,100,3\n"
+    write_file("week.csv", week)
+    write_file("rack.csv", rack_header + "1,400,100,3\n")
+    result =
+      run_command("{shop_options} --rack rack.csv --keep 200x200 --next-rack week.csv", input: week)
+    expect result.exit_code == 2 and result.stdout == "" and result.stderr.contains("isn't a rack")
+    expect read_file("week.csv") == week
+  })
+}
+
 test "a week that's refused leaves the next rack as it was" with scenarios {
   with_tool(() => {
     write_file("next.csv", "old")

@@ -60,6 +60,13 @@ next week.csv <> week.csv > out 2> err || code=$?
 [ "$code" -eq 2 ]
 cmp week.csv week.was
 
+# Nor can it be the file that the list is printed to, which the shell has just emptied.
+code=0
+next out week.csv > out 2> err || code=$?
+[ "$code" -eq 2 ]
+[ ! -s out ]
+grep -q 'would overwrite the list' err
+
 echo old > next.csv
 cat week.csv | next next.csv > out
 grep -q '^1,400,100,3$' next.csv
