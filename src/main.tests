@@ -347,6 +347,65 @@ test "a week that's piped in isn't replaced" with scenarios {
   })
 }
 
+// What may already have the next rack's name. Only its header makes a file a rack.
+table Occupant     | is_rack: Bool | contents: List<u8> {
+  rack             | true          | concat([rack_header, "1,900,900,6\n"])
+  bare_header      | true          | concat([rack_header.trim()])
+  spreadsheet_rack | true          | concat(["\u{feff},,\r\nShelf, Width ,\"Length\",THICKNESS,Pieces\r\n"])
+  broken_rows      | true          | concat([rack_header, "2147483648,90,45,3\n1,\"", [0xf6]])
+  week             | false         | concat([header, "Lap,2,200,100,3\n"])
+  week_with_pieces | false         | concat(["pieces,", header, "4,Lap,2,200,100,3\n"])
+  list             | false         | concat(["3 mm, sheet 1 of 1\n"])
+  blank_line       | false         | concat(["\n"])
+  picture          | false         | concat([[0x89], "PNG\r\n"])
+  late_header      | false         | concat(["Offcuts\n", rack_header])
+  missing_column   | false         | concat(["pieces,length,width\n"])
+  repeated_column  | false         | concat(["Pieces,", rack_header])
+  broken_header    | false         | concat([rack_header.trim(), ",\"shelf\n"])
+  latin_header     | false         | concat([rack_header.trim(), ",Gr", [0xf6], "sse\n"])
+}
+
+test "a file with anything in it is replaced just if it's a rack, and --rack is given"
+    with scenarios {
+  with_tool(() => {
+    occupant = each(Occupant.all)
+    rack_option = each("", "--rack rack.csv")
+    write_file("next.csv", occupant.contents)
+    write_file("rack.csv", rack_header + "1,400,100,3\n")
+    result = run_command(
+      "{shop_options} {rack_option} --keep 200x200 --next-rack next.csv {each("", "week.csv")}",
+      input: header,
+    )
+    if occupant.is_rack and not rack_option.is_empty() {
+      expect result.exit_code == 0
+      expect read_file("next.csv") is some(next) and next.starts_with(rack_header + "1,400,100,3\n")
+    } else {
+      expect result.exit_code == 2 and result.stdout == "" and result.stderr.contains("a new name")
+      expect scenarios.read_file_bytes("next.csv") == occupant.contents
+    }
+  })
+}
+
+test "an empty file is replaced, with or without --rack" with scenarios {
+  with_tool(() => {
+    write_file("next.csv", "")
+    write_file("rack.csv", rack_header)
+    options = "{each("", "--rack rack.csv")} --keep 200x200 --next-rack next.csv"
+    expect run_command("{shop_options} {options} week.csv").exit_code == 0
+    expect read_file("next.csv") == rack_header + "1,1950,1000,6\n"
+  })
+}
+
+test "a corrected week replaces the next rack from the first try" with scenarios {
+  with_tool(() => {
+    write_file("rack.csv", rack_header + "1,400,100,6\n")
+    command = "{shop_options} --rack rack.csv --keep 200x200 --next-rack next.csv"
+    expect run_command(command, input: header + each("", "Pad,1,500,1000,3\n")).exit_code == 0
+    expect run_command(command, input: header + "Pad,1,1200,1000,3\n").exit_code == 0
+    expect read_file("next.csv") == rack_header + "1,1000,800,3\n1,400,100,6\n"
+  })
+}
+
 test "a week that's refused leaves the next rack as it was" with scenarios {
   with_tool(() => {
     write_file("next.csv", "old")

@@ -60,12 +60,25 @@ next week.csv <> week.csv > out 2> err || code=$?
 [ "$code" -eq 2 ]
 cmp week.csv week.was
 
-# Nor can it be the file that the list is printed to, which the shell has just emptied.
-code=0
-next out week.csv > out 2> err || code=$?
-[ "$code" -eq 2 ]
-[ ! -s out ]
-grep -q 'would overwrite the list' err
+# Nor can it be the file that the list is printed to, whether that's empty or has a rack in it.
+ln -s out out.link
+ln out out.hard
+for name in out out.link out.hard /dev/stdout; do
+  for was in /dev/null rack.was; do
+    cat $was > out
+    code=0
+    next $name week.csv >> out 2> err || code=$?
+    [ "$code" -eq 2 ]
+    cmp out $was
+    grep -q 'would overwrite the list' err
+  done
+done
+
+# A pipe or a device has nothing to lose, so the list and the next rack may share it.
+plates --keep 200x200 --next-rack /dev/stdout week.csv | cat > out
+grep -q '^Total' out
+grep -q '^pieces,' out
+plates --keep 200x200 --next-rack /dev/null week.csv > /dev/null
 
 echo old > next.csv
 cat week.csv | next next.csv > out
