@@ -17,8 +17,8 @@ None.
    used, plus the pieces marked `to rack`.
 10. A rack never costs a sheet: no thickness takes more new sheets than it would without one.
 11. No plate comes from a new sheet while an untouched offcut could give it in two cuts or fewer.
-12. Next week's rack is replaced whole, only after the whole list is printed, and never over the
-    rack or the week that was read.
+12. Next week's rack is replaced whole, and only after the whole list is printed. Saving it never
+    destroys the week, the rack that was read, the list, or a file that isn't a rack.
 13. `--by-gauge` changes only the order and the numbering of the cuts. None is added, lost or
     altered.
 
@@ -60,6 +60,10 @@ Rules 1 to 4 hold for offcuts as they do for sheets.
   rows of one thickness and size, either way round, add up.
 - Next week's rack has every untouched offcut, however small and of any thickness. It has one row
   for each thickness and size, longer side first, ordered thinnest, then longest, then widest.
+- A file has a rack's header even if the rows below it are invalid. It isn't a rack if the header
+  has a week's five columns too, or if it can't be read.
+- `--next-rack /dev/stdout` is refused if the list goes to an ordinary file, as any other name for
+  that file is.
 - If the disk fails just after the next rack is replaced, the old file is put back. If that fails
   too, the message says that it may be the old or the new. Either is whole.
 - Lengths and counts go up to 2,147,483,647, the range of the old module's ints.

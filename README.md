@@ -54,19 +54,22 @@ the table and the next rack are the same as without it.
   sheets, and a last column, Offcuts mm2, has the whole area of the offcuts that are used.
 - `--keep` and `--next-rack` go together, with or without `--rack`. A leftover of at least that
   size, either way round, is marked `to rack`. Once the whole list is printed, the file is replaced
-  with those pieces and every untouched offcut. It can't be the rack or the week's file, so a
-  corrected week can be planned again from the same rack.
+  with those pieces and every untouched offcut.
+- The next rack can't be the rack, the week's file or the ordinary file that the list is printed to.
+  Any other ordinary file that isn't empty is only replaced if `--rack` is given and the file has a
+  rack's header. So a corrected week can be planned again from the same rack, over the first try.
+  Without `--rack`, remove the first try or choose a new name.
 - A row of the rack can have at most 2,147,483,647 pieces, but rows of one size add up. If the next
   rack has more than that of one size, the true count is written, and that row has to be split by
   hand before it's read again.
 
 ## Exit codes
 
-It exits with 1 if the week or the rack is invalid or the week can't be cut, 2 for a wrong option or
-an unreadable file, 3 if output was lost or the next rack wasn't saved, and 4 if the C module's
-answer fails a check. If the module crashes or returns a number that's out of range, or the search
-breaks a rule, it prints no cuts and exits with 101. A pipe that's closed before all the output is
-written ends it quietly with 141.
+It exits with 1 if the week or the rack is invalid or the week can't be cut, 2 for a wrong option,
+an unreadable file or a file that the next rack may not replace, 3 if output was lost or the next
+rack wasn't saved, and 4 if the C module's answer fails a check. If the module crashes or returns a
+number that's out of range, or the search breaks a rule, it prints no cuts and exits with 101. A
+pipe that's closed before all the output is written ends it quietly with 141.
 
 ## What's proved, checked and tested
 
@@ -117,8 +120,7 @@ proposals do pass is only tested.
   src/gauge_order.tests, and test/follow_gauge.py compares its list with the usual one.
 - Writing the next rack's file, and leaving it as it was after a failure. The tests try a crash, a
   power cut and a failing disk at each step of saving.
-- That the next rack doesn't replace the rack or the week. A file that's piped in, as by `cat`,
-  isn't protected.
+- Which files the next rack may replace. A rack that's piped in, as by `cat`, isn't protected.
 - That the search finishes, saves sheets, has the preferences in NOTES.md and always gives the same
   cuts.
 

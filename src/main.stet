@@ -39,12 +39,12 @@ Options is cli.Cli {
   by_gauge as "--by-gauge"
 }
 
-table Cause        | exit_code: u8 {
-  bad_input        | 1
-  unreadable       | 2
-  overwrites_input | 2
-  output_lost      | 3
-  old_module       | 4
+table Cause       | exit_code: u8 {
+  bad_input       | 1
+  unreadable      | 2
+  would_overwrite | 2
+  output_lost     | 3
+  old_module      | 4
 }
 
 type Failure { cause: Cause, message: Text }
@@ -77,18 +77,35 @@ fn stat_of(input: cli.File?) -> io.Stat? {
   if Stdin.stat_file() is :ok(redirected) { redirected } else { io.stat("/dev/stdin") }
 }
 
-fn protect(name: Str, input: cli.File?, replaced: io.Stat) {
-  found = stat_of(input) catch e { fail Failure { cause: :unreadable, message: "{name}: {e}" } }
-  if found is some(file) and file.is_same_file(replaced) {
-    fail Failure { cause: :overwrites_input, message: "--next-rack would overwrite {name}" }
-  }
+fn would_overwrite(what: Str) -> Failure {
+  message = "--next-rack would overwrite {what}. Give --next-rack a new name"
+  Failure { cause: :would_overwrite, message }
+}
+
+fn protect(name: Str, replaced: io.Stat, look_up: fn() -> io.Stat? fails io.Error) {
+  found = look_up() catch e { fail Failure { cause: :unreadable, message: "{name}: {e}" } }
+  if found is some(file) and file.is_same_file(replaced) { fail would_overwrite(name) }
 }
 
 // The week and the rack are left alone, so that a corrected week can be planned from the same rack.
-fn protect_inputs(next: cli.File, options: Options) {
+// Any other file with something in it is too, unless it could be the next rack from a first try.
+fn check_replaceable(next: cli.File, options: Options) {
   replaced = (io.stat(next.path()) catch e { fail not_saved(e) }) else return
-  if options.rack is not none { protect("the rack", options.rack, replaced) }
-  protect("the week", options.file, replaced)
+  if options.rack is not none { protect("the rack", replaced, () => stat_of(options.rack)) }
+  protect("the week", replaced, () => stat_of(options.file))
+  if replaced.kind != :file { return }
+
+  protect("the list of cuts", replaced, () => io.stat("/dev/stdout"))
+  if replaced.size == 0 { return }
+  if options.rack is none {
+    fail would_overwrite("a file that isn't empty, and there's no --rack")
+  }
+
+  // A week can have a rack's columns too, and one that's piped in isn't known by its name.
+  contents = io.read(next.path()) catch e { fail would_overwrite("a file that it can't read: {e}") }
+  if not rack.has_header(contents) or week.has_header(contents) {
+    fail would_overwrite("a file that isn't a rack")
+  }
 }
 
 fn not_saved(error: io.Error) -> Failure {
@@ -181,9 +198,9 @@ fn run(options: Options) {
       and options.keep == keep
   }
 
-  // It's only saved once the whole list is printed, and it's been found not to replace an input.
+  // It's only saved once the whole list is printed, and its file has been found replaceable.
   claim before save_rack(_, saved) {
-    protect_inputs returned _
+    check_replaceable returned _
       and io.with_stdout returned _
       and last next_rack.after returned next
       and identical(saved, next)
@@ -192,7 +209,7 @@ fn run(options: Options) {
   claim if succeeds and options.keep is not none { save_rack returned _ }
   claim never uses files except [files.read, save_rack]
 
-  if options.next_rack is some(file) { protect_inputs(file, options) }
+  if options.next_rack is some(file) { check_replaceable(file, options) }
 
   shear = Shear { blade: options.blade, hold: options.hold }
   exercises = read_week(options.file)

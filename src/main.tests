@@ -1,4 +1,5 @@
 // These tests run the real main, and the real C module, on a simulated machine.
+import file_details
 import server/scenarios { CommandResult, check_all_or_nothing, read_file, run_command, write_file }
 import ./legacy { Legacy, StripSheet, Unfit }
 import ./strip { Strip }
@@ -7,9 +8,18 @@ const shear_options = "--blade 1250 --hold 40"
 const header = "exercise,plates,length,width,thickness\n"
 const shop_options = "{shear_options} --sheet 2000x1000"
 const rack_header = "pieces,length,width,thickness\n"
+const first_try = rack_header + "1,900,900,6\n"
+
+// These may replace a next rack that's already there.
+const rack_options = "{shop_options} --rack empty_rack.csv --next-rack next.csv"
 
 fn with_tool(scene: fn()) {
-  scenarios.run(main, autostart: false, files: [("week.csv", header + "Butt,2,150,50,6\n")], scene)
+  scenarios.run(
+    main,
+    autostart: false,
+    files: [("week.csv", header + "Butt,2,150,50,6\n"), ("empty_rack.csv", rack_header)],
+    scene,
+  )
 }
 
 fn refusal(message: Str) -> CommandResult {
@@ -281,7 +291,9 @@ test "untouched offcuts stay on the rack, however small and of any thickness" wi
       "rack.csv",
       rack_header + "1,45,90,10\n1,300,50,1.60\n1,1000,1000,1.6\n1,120,60,6\n2,50,300,1.6\n",
     )
-    write_file("next.csv", "Last week's rack, which is longer than the new one\n".repeat(9))
+
+    // It's longer than the new one.
+    write_file("next.csv", rack_header + "1,900,900,6\n".repeat(9))
     result = run_command(
       "{shop_options} --rack rack.csv --keep 200x200 --next-rack next.csv",
       input: header + "Tee,1,100,60,6\nTab,4,150,50,1.6\n",
@@ -320,7 +332,11 @@ test "the next rack can't replace the rack or the week" with scenarios {
     write_file("week.csv", header + "Lap,2,200,100,3\n")
     (file, input) = each(("./rack.csv", "the rack"), ("week.csv", "the week"))
     expect run_command("{shop_options} --rack rack.csv --keep 200x200 --next-rack {file} week.csv")
-      == CommandResult { exit_code: 2, stderr: "plates: --next-rack would overwrite {input}\n" }
+      == CommandResult {
+        exit_code: 2,
+        stderr: "plates: --next-rack would overwrite {input}. Give --next-rack a new name\n",
+      }
+
     expect read_file("rack.csv") == rack_header + "1,400,100,3\n"
     expect read_file("week.csv") == header + "Lap,2,200,100,3\n"
   })
@@ -386,6 +402,16 @@ test "a file with anything in it is replaced just if it's a rack, and --rack is 
   })
 }
 
+test "a file that can't be read isn't taken for a rack" with scenarios {
+  with_tool(() => {
+    write_file("next.csv", first_try)
+    scenarios.main_host().run_function(() => file_details.chmod("next.csv", 0o200))
+    result = run_command("{rack_options} --keep 200x200 week.csv")
+    expect result.exit_code == 2 and result.stdout == "" and result.stderr.contains("can't read")
+    expect read_file("next.csv") == first_try
+  })
+}
+
 test "an empty file is replaced, with or without --rack" with scenarios {
   with_tool(() => {
     write_file("next.csv", "")
@@ -408,26 +434,26 @@ test "a corrected week replaces the next rack from the first try" with scenarios
 
 test "a week that's refused leaves the next rack as it was" with scenarios {
   with_tool(() => {
-    write_file("next.csv", "old")
+    write_file("next.csv", first_try)
     week = header + each("Tab,1,30,30,6\n", "Tab,one,90,90,6\n")
-    result = run_command("{shop_options} --keep 200x200 --next-rack next.csv", input: week)
-    expect result.exit_code == 1 and read_file("next.csv") == "old"
+    result = run_command("{rack_options} --keep 200x200", input: week)
+    expect result.exit_code == 1 and read_file("next.csv") == first_try
   })
 }
 
 test "a crash or a failing disk leaves the old next rack or the whole new one" with scenarios {
   with_tool(() => {
     write_file("next.csv", rack_header + "1,400,100,3\n")
-    check_all_or_nothing("{shop_options} --keep 200x200 --next-rack next.csv week.csv")
+    check_all_or_nothing("{rack_options} --keep 200x200 week.csv")
   })
 }
 
 test "whichever step fails, the next rack is saved, or else left as it was" with scenarios {
   with_tool(() => {
-    if each(true, false) { write_file("next.csv", "old") }
+    if each(true, false) { write_file("next.csv", first_try) }
     previous = read_file("next.csv")
     scenarios.main_host().edit_disk(disk => disk.failing_changes = [each(0..10)])
-    result = run_command("{shop_options} --keep 200x200 --next-rack next.csv week.csv")
+    result = run_command("{rack_options} --keep 200x200 week.csv")
     if result.exit_code == 0 {
       expect read_file("next.csv") == rack_header + "1,1950,1000,6\n"
     } else {
@@ -439,9 +465,9 @@ test "whichever step fails, the next rack is saved, or else left as it was" with
 
 test "a disk that fails too often to put the old rack back is reported as that" with scenarios {
   with_tool(() => {
-    write_file("next.csv", "old")
+    write_file("next.csv", first_try)
     scenarios.set_disk_fault(:error_after(1))
-    result = run_command("{shop_options} --keep 2000x2000 --next-rack next.csv week.csv")
+    result = run_command("{rack_options} --keep 2000x2000 week.csv")
     scenarios.set_disk_fault(:ok)
     expect result.exit_code == 3 and result.stderr.contains("may be the old or the new")
     expect read_file("next.csv") == rack_header

@@ -61,6 +61,8 @@ Amount is csv.Csv
 data Row { length: Mm, width: Mm, thickness: Thickness }
 Row is csv.Csv
 
+pub fn has_header(file: [u8]) -> Bool { spreadsheet.has_header(file, columns) }
+
 pub fn read(text: Str) -> Rack {
   var rack = Rack.new()
   spreadsheet.each_row(text, columns, cells => {

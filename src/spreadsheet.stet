@@ -36,6 +36,23 @@ fn find_columns(reader: csv.Reader, columns: [Text]) -> List<Size> {
   })
 }
 
+// Whether a file has a header with these columns, whatever is wrong below it.
+pub fn has_header(file: [u8], columns: [Text]) -> Bool {
+  // The lines that come before the first that isn't UTF-8 can still be read.
+  var text = ""
+  for line in file.split_inclusive('\n') { text.add(line.utf8() else break) }
+
+  var reader = csv.reader(text, ',')
+  {
+    if not next_filled_row(edit reader) { return false }
+    _ = find_columns(reader, columns)
+  } catch _ {
+    return false
+  }
+
+  true
+}
+
 // One row's cells, in the order of `columns`.
 pub type Cells { columns: [Text], cells: List<Text>, line: Size }
 

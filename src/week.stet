@@ -34,6 +34,8 @@ Need is csv.Csv
 data Row { exercise: Name, length: Mm, width: Mm, thickness: Thickness }
 Row is csv.Csv
 
+pub fn has_header(file: [u8]) -> Bool { spreadsheet.has_header(file, columns) }
+
 // Returns the exercises that need any plates.
 pub fn read(text: Str) -> List<Exercise> {
   var exercises = List<Exercise>()

@@ -130,6 +130,8 @@ def run(week, stock, blade, hold, rack=None, keep=None, by_gauge=False):
         Path("rack.csv").write_text(csv_text("pieces,length,width,thickness", rack))
         options += ["--rack", "rack.csv"]
     if keep:
+        # Without a rack, only an empty file may be replaced.
+        Path("next.csv").write_text("" if rack is None else "pieces,length,width,thickness\nold\n")
         options += ["--keep", f"{keep[0]}x{keep[1]}", "--next-rack", "next.csv"]
     if by_gauge:
         options += ["--by-gauge"]

@@ -43,7 +43,7 @@ def by_gauge(rows):
 def outcome(*arguments, **options):
     """Returns the exit code, the message, the next rack and the table, and then each list."""
     next_rack = Path("next.csv")
-    next_rack.write_text("old")
+    next_rack.write_text("")
     result = run(*arguments, **options)
     *lists, table = result.stdout.split("\n\n")
     return (result.returncode, result.stderr, next_rack.read_text(), table), lists

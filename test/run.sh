@@ -80,19 +80,19 @@ grep -q '^Total' out
 grep -q '^pieces,' out
 plates --keep 200x200 --next-rack /dev/null week.csv > /dev/null
 
-echo old > next.csv
+head -n 1 rack.csv > next.csv
 cat week.csv | next next.csv > out
 grep -q '^1,400,100,3$' next.csv
 
 # It's left alone if the list is lost.
-echo old > next.csv
+cp rack.was next.csv
 code=0
 next next.csv week.csv > /dev/full 2> err || code=$?
 [ "$code" -eq 3 ]
 code=0
 next next.csv week.csv >&3 2> err || code=$?
 [ "$code" -eq 141 ]
-[ "$(cat next.csv)" = old ]
+cmp next.csv rack.was
 
 # The list is still printed if it can't be written.
 mkdir folder
