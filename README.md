@@ -13,6 +13,7 @@ Building needs a C compiler. Keep the folder main.foreign beside the program.
   `width` and `thickness`. Sizes are in whole mm, and a thickness may have two decimal places.
 - `--blade` is the longest cut. `--hold` is the side of the smallest square that the clamps hold.
 - `--sheet` may be repeated. `--sheet 2500x1250x3` gives 3 mm steel a size of its own.
+  Any other option that takes a value is refused if it's given twice, even with the same value.
 
 It prints the cuts for each sheet, and then compares the sheets used:
 

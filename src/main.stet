@@ -235,7 +235,7 @@ fn run(options: Options) {
 }
 
 fn main() -> u8 {
-  options = cli.read<Options>("plates") catch e { return cli.report(e) }
+  options = cli.read<Options>("plates", reject_repeats: true) catch e { return cli.report(e) }
   run(options) catch failure {
     return io.report(failure.cause.exit_code, "plates: {system.unquoted_line(failure.message)}")
   }
