@@ -98,6 +98,35 @@ test "a week that can't be cut is refused, and no cuts are printed" with scenari
   })
 }
 
+test "two ditto marks don't hide a row of the week or the rack" with scenarios {
+  with_tool(() => {
+    week = each(
+      "exercise,plates,length,width,thickness,notes\nA,1,1000,1000,3,bevel\n"
+        + "B,1,1000,1000,3,\"\nC,1,1000,1000,3,\"\nD,1,1000,1000,3,\n",
+      header + "Lap,1,100,100,3\n\",1,200,100,3\n\",1,300,100,3\n",
+    )
+    reason = "ditto marks (\") may have hidden a row, since a cell has a line break and a whole"
+      + " row's commas, in the row that begins on line 3"
+    expect run_command(shop_options, input: week) == refusal(reason)
+
+    write_file("rack.csv", "shelf,{rack_header}top,1,90,90,3\n\",1,400,100,3\n\",2,500,100,3\n")
+    expect run_command(
+      "{shop_options} --rack rack.csv --keep 200x200 --next-rack next.csv week.csv"
+    ) == refusal("rack: {reason}")
+    expect read_file("next.csv") is none
+  })
+}
+
+test "a note of several lines is read, if it has too few commas for a row" with scenarios {
+  with_tool(() => {
+    week = "exercise,plates,length,width,thickness,notes\n"
+      + "Pad,1,1200,1000,3,\"bevel, clean, tack,\nweld, grind\"\n"
+    result = run_command(shop_options, input: week)
+    expect result.exit_code == 0
+    expect result == run_command(shop_options, input: header + "Pad,1,1200,1000,3\n")
+  })
+}
+
 test "a week that isn't UTF-8 is refused" with scenarios {
   with_tool(() => {
     week = concat([header, "St", [0xf6], "sse,1,150,50,6\n"])
