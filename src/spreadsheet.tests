@@ -1,0 +1,56 @@
+const columns: List<Text> = ["name", "count"]
+
+// Returns the line that each row begins on.
+fn lines_read(text: Str) -> List<Size> {
+  var lines = List<Size>()
+  each_row(text, columns, cells => lines.push(cells.line))
+  lines
+}
+
+fn problem(text: Str) -> Text {
+  _ = lines_read(text) catch e { return "{e}" }
+  "none"
+}
+
+type Line = Int where 0 <= it <= 3
+type Column = Int where 0 <= it <= 3
+
+test "wherever ditto marks are typed, the file is refused or each line is a row" (
+  marks: List<(Line, Column)>,
+  has_crlf: Bool,
+) {
+  var rows: List<List<Text>> = [["room", "name", "count", "note"]]
+  for _ in 0..3 { rows.push(["B2", "Lap", "4", ""]) }
+  for (line, column) in marks { rows[line][column] = "\"" }
+
+  text = rows.map(row => row.join(",")).join(if has_crlf { "\r\n" } else { "\n" })
+  lines = lines_read(text) catch _ {
+    expect not marks.is_empty()
+    return
+  }
+
+  expect lines == [2, 3, 4]
+}
+
+test "any cell is refused just if it has a line break and the commas of a whole row" {
+  var rows: List<List<Text>> = [
+    ["name", "count", "note"],
+    ["Lap", "4", "flat,\nthen uphill"],
+    ["", "", "bring gloves"],
+    ["Tee", "0", ""],
+  ]
+
+  // These are in the header, in each column, and in a row that's otherwise ignored.
+  (row, column, line) = each((0, 2, 2), (1, 0, 3), (1, 1, 3), (2, 2, 5), (3, 2, 6))
+  commas = each(0..=3)
+  line_break = each("", "\n", "\r\n", "\r")
+  rows[row][column] = each("a{line_break}{",".repeat(commas)}", "{",".repeat(commas)}{line_break}a")
+
+  var text = ",,,,,,\n"  // It's the header that says how long a row is.
+  for cells in rows { csv.add_exact_row(edit text, cells, ',') }
+  if commas >= 2 and not line_break.is_empty() {
+    expect problem(text).contains("ditto") and problem(text).ends_with("line {line}")
+  } else {
+    expect lines_read(text).size == 2
+  }
+}
