@@ -1,7 +1,10 @@
 # Notes
 
 ## Open questions
-None.
+1. Ditto marks in different columns can still hide a row, if no one cell gets a whole row's commas.
+   With one at the end of the header and one at the start of the only row, that row becomes part of
+   the header, and the week is empty. It takes a mark in the header, or at least four marks. Should
+   any cell that begins or ends with a line break be refused too? Today it's read like any other.
 
 ## Rules that must always hold
 1. Every cut goes right across a piece that's really there, and no piece is used twice.
@@ -56,6 +59,7 @@ Rules 1 to 4 hold for offcuts as they do for sheets.
 - An exercise may have several rows, as for two sizes of plate. Empty rows, rows that need 0 plates
   and extra columns are ignored, and so is a row that only has something in an extra column. Any
   row that isn't empty needs as many cells as the header.
+- A carriage return by itself in a cell counts as a line break, in the rule about ditto marks.
 - The rack's header, numbers, empty rows, rows of 0 and extra columns follow the week's rules. Its
   rows of one thickness and size, either way round, add up.
 - Next week's rack has every untouched offcut, however small and of any thickness. It has one row

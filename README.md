@@ -11,6 +11,9 @@ Building needs a C compiler. Keep the folder main.foreign beside the program.
 
 - The week is a CSV file, or standard input, with the columns `exercise`, `plates`, `length`,
   `width` and `thickness`. Sizes are in whole mm, and a thickness may have two decimal places.
+- Two ditto marks (`"`) would make one cell of all that's between them. So a week or a rack is
+  refused if any cell has both a line break and enough commas for a whole row: five or more, if the
+  header has six columns. That includes the header, and rows and columns that are otherwise ignored.
 - `--blade` is the longest cut. `--hold` is the side of the smallest square that the clamps hold.
 - `--sheet` may be repeated. `--sheet 2500x1250x3` gives 3 mm steel a size of its own.
   Any other option that takes a value is refused if it's given twice, even with the same value.

@@ -13,6 +13,15 @@ NoColumn is Shown {
   fn text(self) -> Text { "the first line has no column named {@name}" }
 }
 
+pub data HiddenRow { line: Size }
+
+HiddenRow is Shown {
+  fn text(self) -> Text {
+    "ditto marks (\") may have hidden a row, since a cell has a line break and a whole row's commas,"
+      + " in the row that begins on line {@line}"
+  }
+}
+
 // Moves to the next row that has anything in it, and returns false if there's none.
 fn next_filled_row(edit reader: csv.Reader) -> Bool {
   while reader.next() {
@@ -23,6 +32,16 @@ fn next_filled_row(edit reader: csv.Reader) -> Bool {
 }
 
 fn are_blank(cells: [Text]) -> Bool { cells.all(cell => cell.is_blank()) }
+
+// Two lone quotes in a column are valid CSV, in which all that's between them is one cell.
+fn refuse_hidden_row(reader: csv.Reader, cells_per_row: Size) {
+  for cell in reader.row {
+    has_line_break = cell.has('\n') or cell.has('\r')
+    if has_line_break and cell.count(",") >= cells_per_row - 1 {
+      fail HiddenRow { line: reader.line }
+    }
+  }
+}
 
 // Returns where each of `columns` is in the header, which is the reader's current row.
 fn find_columns(reader: csv.Reader, columns: [Text]) -> List<Size> {
@@ -73,10 +92,13 @@ pub fn Cells.decode<T: csv.Csv + Owned>(self) -> T {
 pub fn each_row<E>(text: Str, columns: [Text], handle: fn(Cells) fails E) {
   var reader = csv.reader(text, ',')
   if not next_filled_row(edit reader) { fail NoHeader {} }
-  positions = find_columns(reader, columns)
   cells_per_row = reader.row.size
+  refuse_hidden_row(reader, cells_per_row)
+  positions = find_columns(reader, columns)
 
   while next_filled_row(edit reader) {
+    refuse_hidden_row(reader, cells_per_row)
+
     // A comma too many or too few would put a number in the wrong column.
     if reader.row.size != cells_per_row {
       fail csv.ParseError { line: reader.line, kind: :wrong_cell_count }

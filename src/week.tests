@@ -30,13 +30,20 @@ test "an empty row, or what's in an extra column, doesn't stop the week" {
   expect read(text) == [Exercise { name: "Butt", plates: 2, size, thickness: 6 }]
 }
 
-test "every row that's written is read back" (rows: List<(Exercise, Bool)>) {
+test "every row that's written is read back, unless its name looks like a hidden row" (
+  rows: List<(Exercise, Bool)>,
+) {
   var text: Text = header, wanted = List<Exercise>()
   for (drawn, is_needed) in rows {
     name = "<{drawn.name}>"  // Names are trimmed, and can't be blank.
     cell = name.replace("\"", "\"\"")
     plates = if is_needed { Int(drawn.plates) } else { 0 }
     text.add("\"{cell}\",{plates},{drawn.size.length},{drawn.size.width},{drawn.thickness}\n")
+    if (name.has('\n') or name.has('\r')) and name.count(",") >= 4 {
+      expect read(text) fails spreadsheet.HiddenRow { .. }
+      return
+    }
+
     if is_needed { wanted.push(Exercise { ..drawn, name }) }
   }
 
