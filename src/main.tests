@@ -347,6 +347,41 @@ test "a leftover goes on the rack, and is cut from in the following weeks" with 
   })
 }
 
+test "a piece that gives no plate stays whole, and goes on the rack" with scenarios {
+  with_tool(() => {
+    result = run_command(
+      "{shop_options} --keep 300x200 --next-rack next.csv",
+      input: header + "Lap,4,250,150,3\nPad,2,400,400,3\nButt,4,700,200,3\n",
+    )
+    expect result.exit_code == 0 and result.stdout == """
+      3 mm, sheet 1 of 1
+      Cut  Piece              Gauge  Across  Drops                  Held
+        1  sheet 2000 x 1000   1200    1000  1a 1200 x 1000         1b 800 x 1000 to rack
+        2  1a 1200 x 1000       400    1000  2a 400 x 1000          2b 800 x 1000
+        3  2a 400 x 1000        400     400  3a 400 x 400 for Pad   3b 400 x 600
+        4  3b 400 x 600         400     400  4a 400 x 400 for Pad   4b 400 x 200 to rack
+        5  2b 800 x 1000        700     800  5a 800 x 700           5b 800 x 300
+        6  5a 800 x 700         200     700  6a 200 x 700 for Butt  6b 600 x 700
+        7  6b 600 x 700         200     700  7a 200 x 700 for Butt  7b 400 x 700
+        8  7b 400 x 700         200     700  8a 200 x 700 for Butt  8b 200 x 700 for Butt
+        9  5b 800 x 300         250     300  9a 250 x 300           9b 550 x 300
+       10  9a 250 x 300         150     250  10a 250 x 150 for Lap  10b 250 x 150 for Lap
+       11  9b 550 x 300         250     300  11a 250 x 300          11b 300 x 300 to rack
+       12  11a 250 x 300        150     250  12a 250 x 150 for Lap  12b 250 x 150 for Lap
+
+      Sheets used, before (uniform strips) and now
+      Thickness  Sheet        Before  Now  Saved  Plates mm2  Leftovers mm2  Sheets mm2
+      3 mm       2000 x 1000       1    1      0   1,030,000        970,000   2,000,000
+      Total                        1    1      0   1,030,000        970,000   2,000,000
+
+      """
+    expect read_file("next.csv") == rack_header + "1,1000,800,3\n1,400,200,3\n1,300,300,3\n"
+
+    week = header + "Tee,5,350,125,3\nBar,3,400,60,3\n"
+    expect run_command(shop_options, input: week).stdout.contains(" 195 x 400 leftover")
+  })
+}
+
 test "untouched offcuts stay on the rack, however small and of any thickness" with scenarios {
   with_tool(() => {
     write_file(
