@@ -111,6 +111,17 @@ pub fn Layout.keep_as_plate(edit self, piece: Size, exercise: Size) {
 // The back gauge's setting for a cut, which is the size of the part that drops.
 pub fn Layout.gauge(self, cut: Size) -> Mm { @pieces[2 * cut + 1].size.along(@cuts[cut].side) }
 
+// Whether the piece is a plate, or is cut into parts of which at least one gives a plate.
+pub spec fn Layout.gives_plate(self, piece: Size) -> Bool {
+  decreases @pieces.size - piece
+
+  piece < @pieces.size and match @pieces[piece].fate {
+    :leftover => false
+    :plate(_) => true
+    :divided(n) => @gives_plate(2 * n + 1) or @gives_plate(2 * n + 2)
+  }
+}
+
 // Returns the area of the plates, and then that of the leftovers.
 pub fn Layout.areas(self) -> (Int, Int) {
   claim result.0 == @pieces.sum(piece => plate_area(piece))

@@ -53,6 +53,11 @@ pub type Plan { pub readonly job: Job, pub readonly runs: List<Run> }
     any piece in run.layout.pieces { piece.fate is :plate(_) }
   }
 
+  // Every cut leads to at least one plate.
+  claim every run in @runs {
+    every cut in run.layout.cuts { run.layout.gives_plate(cut.piece) }
+  }
+
 spec fn is_same_shape(a: Rect, b: Rect) -> Bool {
   max(a.length, a.width) == max(b.length, b.width)
     and min(a.length, a.width) == min(b.length, b.width)

@@ -38,6 +38,8 @@ def follow(lines, source, sheet, blade, hold):
         assert dropped[side] == int(gauge) > 0 and dropped[side] + held[side] == whole[side], line
         assert dropped[1 - side] == held[1 - side] == whole[1 - side] == int(across) <= blade, line
         assert min(held) >= hold, line
+        # Any piece that's cut for no plate ends in a cut with two leftovers.
+        assert not all(use in ("leftover", "to rack") for _, _, use in parts), line
         for (label, size, use), letter in zip(parts, "ab"):
             assert label == f"{number}{letter}", line
             if use:
