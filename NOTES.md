@@ -24,8 +24,9 @@
     destroys the week, the rack that was read, the list, or a file that isn't a rack.
 13. `--by-gauge` changes only the order and the numbering of the cuts. None is added, lost or
     altered.
+14. Every cut that's listed leads to at least one plate.
 
-Rules 1 to 4 hold for offcuts as they do for sheets.
+Rules 1 to 4 and 14 hold for offcuts as they do for sheets.
 
 ## Other rules
 - The smallest piece that can be held is a square: every cut leaves a part under the clamps that
@@ -42,7 +43,8 @@ Rules 1 to 4 hold for offcuts as they do for sheets.
   needs no sheet size, and gets no row in the table.
 - Where the search and the old strips take as many sheets, the search's cuts are printed.
 - The search prefers the fewest new sheets, then the most plate area from offcuts, then using the
-  least area of offcuts, then the largest single leftover.
+  least area of offcuts, then the largest single leftover. A piece that it divided for no plate is
+  only made whole once the plan is chosen, so its parts count as separate leftovers there.
 - An offcut that the shear can't cut is no error. Only offcuts that give a plate are used, and this
   week's leftovers aren't offcuts until next week.
 - The same week, rack and options always give the same cuts.

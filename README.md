@@ -88,6 +88,7 @@ proposals do pass is only tested.
 - Every cut fits the blade, and leaves a part that's large enough to hold.
 - Each exercise gets exactly its plates, in its size and thickness. No other plates are cut.
 - Every sheet or offcut that's counted, before or now, gives at least one plate.
+- Every cut leads to at least one plate, so a piece that gives none stays whole.
 - Every offcut that's cut is on the rack, in that thickness, and none is used twice.
 - No thickness takes more new sheets than it would without the rack.
 - No plate comes from a new sheet while an untouched offcut could give it in two cuts or fewer.

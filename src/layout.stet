@@ -122,6 +122,21 @@ pub spec fn Layout.gives_plate(self, piece: Size) -> Bool {
   }
 }
 
+// Whether any cut leads to no plate. If one does, the last below it leaves just two leftovers.
+pub fn Layout.has_idle_cut(self) -> Bool {
+  claim if not result {
+    every cut in @cuts { @gives_plate(cut.piece) }
+  }
+
+  for n in reverse 0..@cuts.size {
+    invariant every later in n..@cuts.size { @gives_plate(@cuts[later].piece) }
+
+    if @pieces[2 * n + 1].fate is :leftover and @pieces[2 * n + 2].fate is :leftover { return true }
+  }
+
+  false
+}
+
 // Returns the area of the plates, and then that of the leftovers.
 pub fn Layout.areas(self) -> (Int, Int) {
   claim result.0 == @pieces.sum(piece => plate_area(piece))

@@ -3,6 +3,7 @@ import random
 import ./draft { Demand, Pattern }
 import ./plan { Job, Plan, Run }
 import ./shop { Rect }
+import ./trim
 import ./week { Count }
 
 // About how many times the search may weigh an exercise against a piece, for one thickness. It's
@@ -102,7 +103,7 @@ pub fn lay_out(before: Plan, effort: Size = full_effort) -> Plan uses nothing {
   claim result.job == before.job
 
   wanted = before.job.batch.exercises.map(exercise => Int(exercise.plates))
-  Plan.checked(before.job, sheets_for(before, wanted, effort)) catch e {
+  Plan.checked(before.job, trim.without_idle_cuts(sheets_for(before, wanted, effort))) catch e {
     panic("the search broke a rule: {e}")
   }
 }

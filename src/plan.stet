@@ -78,7 +78,7 @@ fn plates_made(runs: [Run], exercise: Size) -> Int {
   runs.sum(run => run.copies * run.layout.pieces.count(piece => piece.fate == :plate(exercise)))
 }
 
-pub type WrongPlan = wrong_shop | wrong_size | wrong_count | blank_sheet
+pub type WrongPlan = wrong_shop | wrong_size | wrong_count | blank_sheet | idle_cut
 
 pub fn Plan.checked(job: Job, take runs: List<Run>) -> Plan {
   claim if succeeds { result.job == job }
@@ -97,6 +97,8 @@ pub fn Plan.checked(job: Job, take runs: List<Run>) -> Plan {
   if not runs.all(run => run.layout.pieces.any(piece => piece.fate is :plate(_))) {
     fail WrongPlan.blank_sheet
   }
+
+  if runs.any(run => run.layout.has_idle_cut()) { fail WrongPlan.idle_cut }
 
   Plan { job, runs }
 }

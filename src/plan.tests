@@ -41,6 +41,12 @@ test "a layout for another sheet or shear is refused" {
   expect Plan.checked(other, three_sheets()) fails :wrong_shop
 }
 
+test "a cut that leads to no plate is refused" {
+  var runs = three_sheets()
+  _ = runs[0].layout.cut(2, each(:length, :width), 50)
+  expect Plan.checked(job_for(3, Rect { length: 300, width: 100 }), runs) fails :idle_cut
+}
+
 // Two offcuts, which each give one plate of 300 x 100.
 fn two_offcuts(size: Rect, on_shear: Shear = shear) -> List<Run> {
   var layout = Layout.new(on_shear, size)

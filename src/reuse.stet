@@ -1,7 +1,7 @@
 // Replans a thickness to cut from the rack first. The searches propose, and it's checked here.
 import ./nested
 import ./picking { Pick }
-import ./plan { Plan, Run }
+import ./plan { Job, Plan, Run }
 import ./rack { Offcut, Pile, Rack }
 import ./shop { Rect, Shear }
 import ./trim
@@ -17,28 +17,36 @@ fn area_from_offcuts(plan: Plan) -> i128 {
   })
 }
 
-// Fewer new sheets come first, then more plate area from offcuts, then less area of offcuts, and
-// then the largest leftover.
-fn merit(plan: Plan) -> (Int, i128, i128, Int) {
+// The largest leftover is measured as the searches left it, so that dropping idle cuts doesn't
+// change which plan is chosen.
+type Proposal { plan: Plan, largest_leftover: Int }
+
+fn propose(job: Job, take runs: List<Run>) -> Proposal {
   var largest_leftover = 0
-  for run in plan.runs {
+  for run in runs {
     for piece in run.layout.pieces {
       if piece.fate is :leftover { largest_leftover = max(largest_leftover, piece.size.area()) }
     }
   }
 
-  (-plan.sheet_count(), area_from_offcuts(plan), -plan.areas().offcuts, largest_leftover)
+  Proposal { plan: Plan.checked(job, trim.without_idle_cuts(runs)), largest_leftover }
+}
+
+// Fewer new sheets come first, then more plate area from offcuts, then less area of offcuts, and
+// then the largest leftover.
+fn Proposal.merit(self) -> (Int, i128, i128, Int) {
+  (-@plan.sheet_count(), area_from_offcuts(@plan), -@plan.areas().offcuts, @largest_leftover)
 }
 
 // Adds new sheets for the plates that the pick leaves. They come from a new search, unless it's
 // better to cut `alone`'s sheets without the other plates.
-fn complete(alone: Plan, pick: Pick) -> Plan {
-  claim if succeeds { result.job == alone.job }
+fn complete(alone: Plan, pick: Pick) -> Proposal {
+  claim if succeeds { result.plan.job == alone.job }
 
   left = pick.plates_left()
-  searched = Plan.checked(alone.job, pick.runs() + nested.sheets_for(alone, left, sheets_effort))
-  trimmed = Plan.checked(alone.job, pick.runs() + trim.sheets_for(alone, left))
-  if merit(trimmed) > merit(searched) { trimmed } else { searched }
+  searched = propose(alone.job, pick.runs() + nested.sheets_for(alone, left, sheets_effort))
+  trimmed = propose(alone.job, pick.runs() + trim.sheets_for(alone, left))
+  if trimmed.merit() > searched.merit() { trimmed } else { searched }
 }
 
 // The steel that each of these plates takes, when a sheet is cut into a grid of them.
@@ -60,13 +68,14 @@ fn search(take alone: Plan, piles: [Pile]) -> Plan {
   by_area = picking.search(job, piles, plate => plate.area())
   if by_area.is_empty() { return alone }
   first = complete(alone, by_area)
-  areas = first.areas()
-  if areas.sheets - (areas.plates - area_from_offcuts(first)) < job.sheet.area() { return first }
+  areas = first.plan.areas()
+  wasted = areas.sheets - (areas.plates - area_from_offcuts(first.plan))
+  if wasted < job.sheet.area() { return first.plan }
 
   // The new sheets waste at least a sheet between them. Offcuts may save one by giving the plates
   // that pack badly, even if those come to less area.
   second = complete(alone, picking.search(job, piles, plate => share_of(job.sheet, plate)))
-  if merit(second) > merit(first) { second } else { first }
+  if second.merit() > first.merit() { second.plan } else { first.plan }
 }
 
 // Whether `part` is the piece itself, or one of the two that a cut can divide it into.

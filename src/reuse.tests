@@ -1,5 +1,4 @@
 import ./layout { Layout }
-import ./plan { Job }
 import ./rack { NoSuchOffcut }
 import ./samples { Few, Hold, Short, SmallJob, job_of, rack_of }
 import ./shop { Mm, Side }
@@ -7,6 +6,8 @@ import ./uniform
 import ./week { Count }
 
 fn without_rack(job: Job) -> Plan { nested.lay_out(uniform.lay_out(job), effort: 20_000) }
+
+fn merit(plan: Plan) -> (Int, i128, i128, Int) { propose(plan.job, plan.runs).merit() }
 
 test "what the offcuts don't give comes from new sheets" {
   plan = lay_out(without_rack(job_of([(8, 1000, 300)])), rack_of([(2, 300, 1000)]))

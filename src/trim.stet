@@ -1,5 +1,4 @@
-// Takes the plates that offcuts give off a plan's sheets. That can never take more sheets, whereas
-// a new search for fewer plates might.
+// Takes the cuts that aren't needed out of layouts, and leaves the others as they are.
 import ./layout { Layout }
 import ./plan { Plan, Run }
 import ./week { Count }
@@ -29,6 +28,17 @@ fn recut(whole: Layout, take is_needed: List<Bool>) -> Layout {
   trimmed
 }
 
+// A search may divide a piece and then use neither part. This leaves each such piece whole.
+pub fn without_idle_cuts(take runs: List<Run>) -> List<Run> {
+  for edit run in runs {
+    if run.layout.has_idle_cut() {
+      run.layout = recut(run.layout, run.layout.pieces.map(piece => piece.fate is :plate(_)))
+    }
+  }
+
+  runs
+}
+
 // Cuts up to `most` sheets alike, for those of the layout's plates that are still wanted, and takes
 // the plates off `wanted`. Returns none if it has no such plates.
 fn next_run(whole: Layout, most: Count, edit wanted: [Int]) -> Run? {
@@ -46,7 +56,8 @@ fn next_run(whole: Layout, most: Count, edit wanted: [Int]) -> Run? {
 }
 
 // Returns the plan's sheets with only `wanted` plates of each exercise. The first are the ones that
-// stay, so that the last sheets are the ones that are saved.
+// stay, so that the last sheets are the ones that are saved. That can never take more sheets,
+// whereas a new search for fewer plates might.
 pub fn sheets_for(plan: Plan, take wanted: List<Int>) -> List<Run> {
   var trimmed = List<Run>()
   for run in plan.runs {
