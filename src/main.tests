@@ -529,6 +529,22 @@ test "a corrected week replaces the next rack from the first try" with scenarios
   })
 }
 
+test "the rack isn't replaced through a link that's made while the week is awaited" with scenarios {
+  with_tool(() => {
+    write_file("rack.csv", rack_header + "1,400,100,3\n")
+    tool =
+      scenarios.start_command("{shop_options} --rack rack.csv --keep 200x200 --next-rack next.csv")
+    expect tool.wait_for_exit(1s) is none
+    scenarios.main_host().run_function(() => file_details.make_symlink("rack.csv", "next.csv"))
+    tool.type_text(header + "Lap,2,200,100,3\n")
+    tool.close_input()
+
+    expect tool.wait_for_exit(1m) == 3 and tool.stdout().contains("Total")
+    expect tool.stderr().contains("wasn't saved: --next-rack would overwrite the rack")
+    expect read_file("rack.csv") == rack_header + "1,400,100,3\n"
+  })
+}
+
 test "a week that's refused leaves the next rack as it was" with scenarios {
   with_tool(() => {
     write_file("next.csv", first_try)
