@@ -198,12 +198,18 @@ fn run(options: Options) {
       and options.keep == keep
   }
 
-  // It's only saved once the whole list is printed, and its file has been found replaceable.
+  // It's only saved once the whole list is printed.
   claim before save_rack(_, saved) {
-    check_replaceable returned _
-      and io.with_stdout returned _
-      and last next_rack.after returned next
-      and identical(saved, next)
+    io.with_stdout returned _ and last next_rack.after returned next and identical(saved, next)
+  }
+
+  // Its file is found replaceable before anything is printed, and again afterwards.
+  claim before io.with_stdout(_) {
+    if options.next_rack is not none { check_replaceable returned _ }
+  }
+
+  claim before save_rack(_, _) {
+    after io.with_stdout returned _ { check_replaceable returned _ }
   }
 
   claim if succeeds and options.keep is not none { save_rack returned _ }
