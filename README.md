@@ -63,6 +63,8 @@ the table and the next rack are the same as without it.
   Any other ordinary file that isn't empty is only replaced if `--rack` is given and the file has a
   rack's header. So a corrected week can be planned again from the same rack, over the first try.
   Without `--rack`, remove the first try or choose a new name.
+- That's checked as the run starts, and again just before saving. If it fails then, the list has been
+  printed, but the file is left alone. A change after that last look isn't noticed.
 - A row of the rack can have at most 2,147,483,647 pieces, but rows of one size add up. If the next
   rack has more than that of one size, the true count is written, and that row has to be split by
   hand before it's read again.

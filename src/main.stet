@@ -90,7 +90,7 @@ fn protect(name: Str, replaced: io.Stat, look_up: fn() -> io.Stat? fails io.Erro
 // The week and the rack are left alone, so that a corrected week can be planned from the same rack.
 // Any other file with something in it is too, unless it could be the next rack from a first try.
 fn check_replaceable(next: cli.File, options: Options) {
-  replaced = (io.stat(next.path()) catch e { fail not_saved(e) }) else return
+  replaced = (io.stat(next.path()) catch e { fail not_saved("{e}") }) else return
   if options.rack is not none { protect("the rack", replaced, () => stat_of(options.rack)) }
   protect("the week", replaced, () => stat_of(options.file))
   if replaced.kind != :file { return }
@@ -108,8 +108,25 @@ fn check_replaceable(next: cli.File, options: Options) {
   }
 }
 
-fn not_saved(error: io.Error) -> Failure {
-  Failure { cause: :output_lost, message: "the next rack wasn't saved: {error}" }
+// The file that the rack was read from, whatever it's called by now. It's none if there's no rack.
+fn find_rack(file: cli.File?) -> io.Stat? {
+  if file is none { return none }
+  stat_of(file) catch e { fail Failure { cause: :unreadable, message: "rack: {e}" } }
+}
+
+// Any name may lead to another file by now, since reading and printing can take any time.
+fn check_again(next: cli.File, options: Options, rack_file: io.Stat?) {
+  replaced = io.stat(next.path()) catch e { fail not_saved("{e}") }
+  {
+    check_replaceable(next, options)
+    if replaced is some(file) { protect("the rack", file, () => rack_file) }
+  } catch e {
+    fail if e.cause is :output_lost { e } else { not_saved(e.message) }
+  }
+}
+
+fn not_saved(reason: Str) -> Failure {
+  Failure { cause: :output_lost, message: "the next rack wasn't saved: {reason}" }
 }
 
 // Returns none unless it's an ordinary file.
@@ -123,14 +140,14 @@ fn restore(path: Path, previous: List<u8>?) {
 }
 
 fn save_rack(file: cli.File, next: Rack) {
-  previous = contents_of(file.path()) catch e { fail not_saved(e) }
+  previous = contents_of(file.path()) catch e { fail not_saved("{e}") }
   io.save(file.path(), next.csv_text()) catch e {
     // A save can fail after it has replaced the file, as it syncs the folder.
     restore(file.path(), previous) catch _ {
       fail Failure { cause: :output_lost, message: "the next rack may be the old or the new: {e}" }
     }
 
-    fail not_saved(e)
+    fail not_saved("{e}")
   }
 }
 
@@ -220,6 +237,7 @@ fn run(options: Options) {
   shear = Shear { blade: options.blade, hold: options.hold }
   exercises = read_week(options.file)
   offcuts = read_rack(options.rack)
+  rack_file = find_rack(options.rack)
   without_rack = planner.plan_week(exercises, options.sheets, shear) catch problem {
     fail explain(problem, shear)
   }
@@ -236,7 +254,9 @@ fn run(options: Options) {
   }
 
   if options.next_rack is some(file) and options.keep is some(keep) {
-    save_rack(file, next_rack.after(offcuts, comparisons, keep))
+    next = next_rack.after(offcuts, comparisons, keep)
+    check_again(file, options, rack_file)
+    save_rack(file, next)
   }
 }
 
