@@ -14,20 +14,21 @@ NEXT = Path("next.csv")
 TOP = os.getcwd()
 
 
-def start(options, stdout=subprocess.PIPE):
+def start(options, stdout=subprocess.PIPE, pass_fds=()):
     """Returns once the program is reading its week, and so has had its first look at next.csv."""
     os.chdir(tempfile.mkdtemp(dir=TOP))
     Path("rack.csv").write_text(RACK)
     Path("week.csv").write_text(WEEK)
     command = "--blade 1250 --hold 4 --sheet 2000x1000 --keep 200x200 --next-rack next.csv".split()
     program = subprocess.Popen([os.environ["PROGRAM"], *command, *options], text=True,
+                               pass_fds=pass_fds,
                                stdin=subprocess.PIPE, stdout=stdout, stderr=subprocess.PIPE)
     program.stdin.write(WEEK)
     return program
 
 
-def start_printing(options):
-    program = start(options)
+def start_printing(options, pass_fds=()):
+    program = start(options, pass_fds=pass_fds)
     program.stdin.close()
     assert program.stdout.readline()
     return program
@@ -71,6 +72,15 @@ program = start_printing(WITH_RACK)
 os.rename("rack.csv", NEXT)
 Path("rack.csv").write_text(RACK)
 expect_refusal(program, "the rack")
+assert NEXT.read_text() == RACK
+
+# The rack was piped in, and its file is then linked there.
+reader, writer = os.pipe()
+os.write(writer, RACK.encode())
+os.close(writer)
+program = start_printing(["--rack", f"/dev/fd/{reader}"], pass_fds=[reader])
+os.symlink("rack.csv", NEXT)
+expect_refusal(program, "what may be the rack that was piped in")
 assert NEXT.read_text() == RACK
 
 with open(f"{TOP}/list.txt", "w") as printed:

@@ -84,6 +84,16 @@ head -n 1 rack.csv > next.csv
 cat week.csv | next next.csv > out
 grep -q '^1,400,100,3$' next.csv
 
+# A rack that's piped in has no name to be known by. It may still replace a first try.
+piped() { cat rack.csv | plates --rack /dev/stdin --keep 200x200 --next-rack "$1" week.csv; }
+code=0
+piped rack.csv > out 2> err || code=$?
+[ "$code" -eq 2 ]
+[ ! -s out ]
+grep -q 'the rack that was piped in' err
+cmp rack.csv rack.was
+piped next.csv > out
+
 # It's left alone if the list is lost.
 cp rack.was next.csv
 code=0
