@@ -62,7 +62,8 @@ the table and the next rack are the same as without it.
 - The next rack can't be the rack, the week's file or the ordinary file that the list is printed to.
   Any other ordinary file that isn't empty is only replaced if `--rack` is given and the file has a
   rack's header. So a corrected week can be planned again from the same rack, over the first try.
-  Without `--rack`, remove the first try or choose a new name.
+  Without `--rack`, remove the first try or choose a new name. If the rack is piped in, a file with
+  just the same offcuts is taken to be that rack, and isn't replaced.
 - That's checked as the run starts, and again just before saving. If it fails then, the list has been
   printed, but the file is left alone. A change after that last look isn't noticed.
 - A row of the rack can have at most 2,147,483,647 pieces, but rows of one size add up. If the next
@@ -110,6 +111,8 @@ proposals do pass is only tested.
   left out. Nothing is printed until the whole week has been planned.
 - The next rack is exactly the old one, less the offcuts used, plus every leftover that's at least
   the size to keep. It's only saved after the list is printed.
+- Nothing is printed until the next rack's file has passed its checks, and it isn't saved until it
+  has passed them again after the list. That the checks are the right ones is only tested.
 - The order for `--by-gauge` has each cut exactly once, and never before the cut that makes its
   piece.
 
@@ -127,7 +130,7 @@ proposals do pass is only tested.
   src/gauge_order.tests, and test/follow_gauge.py compares its list with the usual one.
 - Writing the next rack's file, and leaving it as it was after a failure. The tests try a crash, a
   power cut and a failing disk at each step of saving.
-- Which files the next rack may replace. A rack that's piped in, as by `cat`, isn't protected.
+- Which files the next rack may replace, even if they change during the run.
 - That the search finishes, saves sheets, has the preferences in NOTES.md and always gives the same
   cuts.
 

@@ -108,18 +108,38 @@ fn check_replaceable(next: cli.File, options: Options) {
   }
 }
 
-// The file that the rack was read from, whatever it's called by now. It's none if there's no rack.
-fn find_rack(file: cli.File?) -> io.Stat? {
+// How to recognize the rack that was read, when the name given to --rack may not lead to it. A file
+// may have been renamed since, and a pipe doesn't say which file it was filled from.
+type Origin = file(io.Stat) | pipe(Rack)
+
+fn origin_of(file: cli.File?, offcuts: Rack) -> Origin? {
   if file is none { return none }
-  stat_of(file) catch e { fail Failure { cause: :unreadable, message: "rack: {e}" } }
+  found = stat_of(file) catch e { fail Failure { cause: :unreadable, message: "rack: {e}" } }
+  if found is some(stat) and stat.kind == :file { :file(stat) } else { :pipe(offcuts) }
+}
+
+fn protect_origin(next: cli.File, origin: Origin) {
+  match origin {
+    :file(read) => {
+      replaced = (io.stat(next.path()) catch e { fail not_saved("{e}") }) else return
+      if replaced.is_same_file(read) { fail would_overwrite("the rack") }
+    }
+    :pipe(offcuts) => {
+      contents = (contents_of(next.path()) catch e { fail not_saved("{e}") }) else return
+      if (rack.read(contents.utf8_lossy()) catch _ { return }) == offcuts {
+        fail would_overwrite(
+          "what may be the rack that was piped in, since it has the same offcuts"
+        )
+      }
+    }
+  }
 }
 
 // Any name may lead to another file by now, since reading and printing can take any time.
-fn check_again(next: cli.File, options: Options, rack_file: io.Stat?) {
-  replaced = io.stat(next.path()) catch e { fail not_saved("{e}") }
+fn check_again(next: cli.File, options: Options, origin: Origin?) {
   {
     check_replaceable(next, options)
-    if replaced is some(file) { protect("the rack", file, () => rack_file) }
+    if origin is some(known) { protect_origin(next, known) }
   } catch e {
     fail if e.cause is :output_lost { e } else { not_saved(e.message) }
   }
@@ -237,7 +257,11 @@ fn run(options: Options) {
   shear = Shear { blade: options.blade, hold: options.hold }
   exercises = read_week(options.file)
   offcuts = read_rack(options.rack)
-  rack_file = find_rack(options.rack)
+  origin = origin_of(options.rack, offcuts)
+  if options.next_rack is some(file) and origin is some(piped) and piped is :pipe(_) {
+    protect_origin(file, piped)  // This couldn't be checked until the rack was read.
+  }
+
   without_rack = planner.plan_week(exercises, options.sheets, shear) catch problem {
     fail explain(problem, shear)
   }
@@ -255,7 +279,7 @@ fn run(options: Options) {
 
   if options.next_rack is some(file) and options.keep is some(keep) {
     next = next_rack.after(offcuts, comparisons, keep)
-    check_again(file, options, rack_file)
+    check_again(file, options, origin)
     save_rack(file, next)
   }
 }
