@@ -64,8 +64,9 @@ the table and the next rack are the same as without it.
   rack's header. So a corrected week can be planned again from the same rack, over the first try.
   Without `--rack`, remove the first try or choose a new name. If the rack is piped in, a file with
   just the same offcuts is taken to be that rack, and isn't replaced.
-- That's checked as the run starts, and again just before saving. If it fails then, the list has been
-  printed, but the file is left alone. A change after that last look isn't noticed.
+- That's checked as the run starts, and again just before saving. If it fails then, the list has
+  been printed, but the file is left alone, and the exit code is 3. A change after that last look
+  isn't noticed.
 - A row of the rack can have at most 2,147,483,647 pieces, but rows of one size add up. If the next
   rack has more than that of one size, the true count is written, and that row has to be split by
   hand before it's read again.
@@ -134,9 +135,18 @@ proposals do pass is only tested.
 - That the search finishes, saves sheets, has the preferences in NOTES.md and always gives the same
   cuts.
 
-The search doesn't promise the fewest sheets possible, or the best use of the rack. It takes up to
-about a second for each thickness of a school's week. Beyond about 1,000 exercises of one thickness,
-the time grows with the square of their number: 20,000 take 25 seconds with up to 5 plates each, and
-6 minutes with up to 500. Memory grows by about 500 bytes for each cut that's listed, or 600 with
-`--by-gauge`, without a limit. A rack of 200 offcuts adds less than a second for each thickness.
-10,000 exercises with 10,000 offcuts take about nine times as long as without them.
+## Limits
+
+- The search doesn't promise the fewest sheets possible, or the best use of the rack. It may miss a
+  saving, even an easy one with a few large plates.
+- A `--sheet` for a thickness that the week doesn't use is ignored without a warning, even if the
+  thickness was mistyped.
+- The last line of a week or a rack needs no line end. So a file that's cut short inside its last
+  number is still read, as 1 where 10 was meant.
+
+The search takes up to about a second for each thickness of a school's week. Beyond about 1,000
+exercises of one thickness, the time grows with the square of their number: 20,000 take 25 seconds
+with up to 5 plates each, and 6 minutes with up to 500. Memory grows by about 500 bytes for each cut
+that's listed, or 600 with `--by-gauge`, without a limit. A rack of 200 offcuts adds less than a
+second for each thickness. 10,000 exercises with 10,000 offcuts take about nine times as long as
+without them.

@@ -1,5 +1,7 @@
 # Reviews
 
+The bug and the questions below have all been settled. README.md and NOTES.md say what holds today.
+
 ## 2027-01-08, at c1c14fb
 
 **No bug found.**
