@@ -478,7 +478,7 @@ table Occupant     | is_rack: Bool | contents: List<u8> {
   latin_header     | false         | concat([rack_header.trim(), ",Gr", [0xf6], "sse\n"])
 }
 
-test "a file with anything in it is replaced just if it's a rack, and --rack is given"
+test "a file that isn't empty is replaced just if it's a rack and --rack is given"
     with scenarios {
   with_tool(() => {
     occupant = each(Occupant.all)

@@ -17,8 +17,8 @@ pub data HiddenRow { line: Size }
 
 HiddenRow is Shown {
   fn text(self) -> Text {
-    "ditto marks (\") may have hidden a row, since a cell has a line break and a whole row's commas,"
-      + " in the row that begins on line {@line}"
+    "ditto marks (\") may have hidden a row, since a cell has a line break and a whole row's"
+      + " commas, in the row that begins on line {@line}"
   }
 }
 
