@@ -382,6 +382,18 @@ test "a piece that gives no plate stays whole, and goes on the rack" with scenar
   })
 }
 
+test "a piece of an offcut that gives no plate stays whole too" with scenarios {
+  with_tool(() => {
+    write_file("rack.csv", rack_header + "1,650,1000,5\n")
+    result = run_command(
+      "{shop_options} --rack rack.csv --keep 250x225 --next-rack next.csv {each("", "--by-gauge")}",
+      input: header + "A,2,400,225,5\nB,1,550,175,5\nC,5,250,100,5\nD,3,200,300,5\n",
+    )
+    expect result.exit_code == 0 and result.stdout.contains(" 225 x 250 to rack")
+    expect read_file("next.csv") == rack_header + "1,250,225,5\n"
+  })
+}
+
 test "untouched offcuts stay on the rack, however small and of any thickness" with scenarios {
   with_tool(() => {
     write_file(
@@ -478,8 +490,7 @@ table Occupant     | is_rack: Bool | contents: List<u8> {
   latin_header     | false         | concat([rack_header.trim(), ",Gr", [0xf6], "sse\n"])
 }
 
-test "a file that isn't empty is replaced just if it's a rack and --rack is given"
-    with scenarios {
+test "a file that isn't empty is replaced just if it's a rack and --rack is given" with scenarios {
   with_tool(() => {
     occupant = each(Occupant.all)
     rack_option = each("", "--rack rack.csv")

@@ -35,6 +35,17 @@ test "a rack costs no sheet, even where a new search for the other plates would"
   expect plan.sheet_count() == 4 and area_from_offcuts(plan) == 1
 }
 
+test "dropping an idle cut doesn't make a plan more likely to be chosen" {
+  job = job_of([(1, 1000, 500)])
+  var layout = Layout.new(job.shear, job.sheet)
+  (plate, rest) = layout.cut(0, :length, 500)
+  layout.keep_as_plate(plate, 0)
+  _ = layout.cut(rest, :length, 700)
+
+  proposal = propose(job, [Run { layout, copies: 1 }])
+  expect proposal.plan.runs[0].layout.cuts.size == 1 and proposal.merit().3 == 800_000
+}
+
 test "a rack that gives no plate changes no cut" {
   alone = without_rack(job_of([(11, 200, 400), (30, 750, 350)]))
   var offcuts = rack_of([(1, 1400, 1300), (5, 399, 199)])
