@@ -129,6 +129,7 @@ pub fn Layout.has_idle_cut(self) -> Bool {
   }
 
   for n in reverse 0..@cuts.size {
+    // A piece's parts are cut after it, so going backwards finds them settled.
     invariant every later in n..@cuts.size { @gives_plate(@cuts[later].piece) }
 
     if @pieces[2 * n + 1].fate is :leftover and @pieces[2 * n + 2].fate is :leftover { return true }
