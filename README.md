@@ -63,7 +63,9 @@ the table and the next rack are the same as without it.
   Any other ordinary file that isn't empty is only replaced if `--rack` is given and the file has a
   rack's header. So a corrected week can be planned again from the same rack, over the first try.
   Without `--rack`, remove the first try or choose a new name. If the rack is piped in, a file with
-  just the same offcuts is taken to be that rack, and isn't replaced.
+  just the same offcuts is taken to be that rack, and isn't replaced. Nor is a file whose header has
+  a week's columns too, or a rack that's renamed during the run. `--next-rack /dev/stdout` is refused
+  if the list goes to an ordinary file.
 - That's checked as the run starts, and again just before saving. If it fails then, the list has
   been printed, but the file is left alone, and the exit code is 3. A change after that last look
   isn't noticed.
@@ -143,6 +145,9 @@ proposals do pass is only tested.
   thickness was mistyped.
 - The last line of a week or a rack needs no line end. So a file that's cut short inside its last
   number is still read, as 1 where 10 was meant.
+- Ditto marks in different columns can still hide a row, if no one cell gets a whole row's commas.
+  It takes a mark in the header, or at least four marks.
+- Lengths and counts go up to 2,147,483,647, the range of the old module's ints.
 
 The search takes up to about a second for each thickness of a school's week. Beyond about 1,000
 exercises of one thickness, the time grows with the square of their number: 20,000 take 25 seconds

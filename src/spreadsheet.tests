@@ -37,7 +37,7 @@ test "a file with two ditto marks anywhere below its header is refused" {
   expect lines_read(text) fails _
 }
 
-// No cell has a whole row's commas, since the header has grown. See the question in NOTES.md.
+// No cell has a whole row's commas, since the header has grown. README.md gives this limit.
 test "marks in different columns can still make the rows part of the header" {
   expect lines_read(with_marks([(0, 3), (1, 0), (1, 1), (3, 0)])).is_empty()
 }
