@@ -64,7 +64,7 @@ test "sheets that are cut alike for two rows of an exercise are listed once" wit
 test "the summary shows the sheets that nesting saves" with scenarios {
   with_tool(() => {
     week = header + "Bench,2,900,700,6\nButt,48,150,100,6\n"
-    expect run_command("{shear_options} --sheet 2000x1000", input: week).stdout.ends_with(
+    expect run_command(shop_options, input: week).stdout.ends_with(
       "Total                        2    1      1   1,980,000         20,000   2,000,000\n"
     )
   })
@@ -72,7 +72,7 @@ test "the summary shows the sheets that nesting saves" with scenarios {
 
 test "a week with no plates takes no sheets" with scenarios {
   with_tool(() => {
-    expect run_command("{shear_options} --sheet 2000x1000", input: header).stdout == """
+    expect run_command(shop_options, input: header).stdout == """
       Sheets used, before (uniform strips) and now
       Thickness  Sheet  Before  Now  Saved  Plates mm2  Leftovers mm2  Sheets mm2
       Total                  0    0      0           0              0           0
@@ -85,16 +85,11 @@ test "a week that can't be cut is refused, and no cuts are printed" with scenari
   with_tool(() => {
     expect run_command("{shear_options} --sheet 2000x1000x3 week.csv")
       == refusal("no --sheet is given for 6 mm")
-    expect run_command(
-      "{shear_options} --sheet 2000x1000",
-      input: header + "Lap,1,90,90,3\nTab,1,30,30,6\n",
+    expect run_command(shop_options, input: header + "Lap,1,90,90,3\nTab,1,30,30,6\n") == refusal(
+      "Tab: 30 x 30 plates can't be cut in strips from a 2000 x 1000 sheet"
+        + " with a blade of 1250 and a hold of 40"
     )
-      == refusal(
-        "Tab: 30 x 30 plates can't be cut in strips from a 2000 x 1000 sheet"
-          + " with a blade of 1250 and a hold of 40"
-      )
-    expect run_command("{shear_options} --sheet 2000x1000", input: "")
-      == refusal("the file is empty")
+    expect run_command(shop_options, input: "") == refusal("the file is empty")
   })
 }
 
@@ -130,8 +125,7 @@ test "a note of several lines is read, if it has too few commas for a row" with 
 test "a week that isn't UTF-8 is refused" with scenarios {
   with_tool(() => {
     week = concat([header, "St", [0xf6], "sse,1,150,50,6\n"])
-    expect run_command("{shear_options} --sheet 2000x1000", input: week)
-      == refusal("the file isn't UTF-8")
+    expect run_command(shop_options, input: week) == refusal("the file isn't UTF-8")
   })
 }
 
@@ -159,7 +153,7 @@ test "blank sheets from the C module aren't counted as saved" with scenarios {
       StripSheet { strips: [strip], copies: 1 },
       StripSheet { strips: [], copies: 99 },
     ])
-    result = run_command("{shear_options} --sheet 2000x1000 week.csv")
+    result = run_command("{shop_options} week.csv")
     expect result.stdout == "" and result.exit_code == 4
   })
 }
@@ -169,10 +163,10 @@ test "a wrong command line, or a file that can't be read, exits with 2" with sce
     for arguments in [
       "{shear_options} week.csv",
       "{shear_options} --sheet 2000 week.csv",
-      "{shear_options} --sheet 2000x1000 --sheet 2500x1250 week.csv",
+      "{shop_options} --sheet 2500x1250 week.csv",
       "--blade 0 --hold 40 --sheet 2000x1000 week.csv",
       "--blade 1250 --sheet 2000x1000 week.csv",
-      "{shear_options} --sheet 2000x1000 missing.csv",
+      "{shop_options} missing.csv",
       "{shop_options} --by-gauge=true week.csv",
     ] {
       result = run_command(arguments)

@@ -1,5 +1,5 @@
 import ./layout { Piece }
-import ./samples { SmallJob, job_of }
+import ./samples { SmallJob, job_of, largest_job, most }
 import ./shop { Rect, Shear }
 import ./uniform
 
@@ -49,13 +49,7 @@ test "of the plans with as many sheets, the one with the largest leftover is kep
 }
 
 test "the largest numbers don't overflow" {
-  most = 2_147_483_647
-  job = job_of(
-    [(most, most, most), (most, most - 1, 1 << 29), (3, 1, 1)],
-    Rect { length: most, width: most },
-    Shear { blade: most, hold: 1 },
-  )
-  expect sheet_counts(job).1 == most + most.ceil_div(3)
+  expect sheet_counts(largest_job()).1 == most + most.ceil_div(3)
 }
 
 test "the search keeps the rules for any job that the old module can cut" (small: SmallJob) {

@@ -1,12 +1,9 @@
+import ./samples { problem }
+
 const header = "pieces,length,width,thickness\n"
 
 fn pile(pieces: Pieces, length: Mm, width: Mm, thickness: Thickness) -> Pile {
   Pile { offcut: Offcut { thickness, size: Rect { length, width } }, pieces }
-}
-
-fn problem(text: Str) -> Text {
-  _ = read(text) catch e { return "{e}" }
-  "none"
 }
 
 test "rows of one thickness and size add up, either way round" {
@@ -40,15 +37,15 @@ test "a bad cell is refused, with its line and column" {
     ("1,400,100,0", "thickness"),
     ("1,400,100,3.175", "thickness"),
   )
-  message = problem(header + "1,400,100,3\n" + row)
+  message = problem(read, header + "1,400,100,3\n" + row)
   expect message.contains("line 3") and message.contains(column)
 }
 
 test "a rack needs its header, and as many cells in each row" {
-  expect problem("") == "the file is empty"
-  expect problem("1,400,100,3\n") == "the first line has no column named pieces"
-  expect problem("pieces,length,width,thickness,Width\n").contains("the same name")
-  expect problem(header + each("1,400,100\n", "1,400,100,1,6\n")).contains("line 2")
+  expect problem(read, "") == "the file is empty"
+  expect problem(read, "1,400,100,3\n") == "the first line has no column named pieces"
+  expect problem(read, "pieces,length,width,thickness,Width\n").contains("the same name")
+  expect problem(read, header + each("1,400,100\n", "1,400,100,1,6\n")).contains("line 2")
 }
 
 test "a rack is written with one row for each size, and no trailing zeros" {
@@ -60,7 +57,7 @@ test "a rack is written with one row for each size, and no trailing zeros" {
 test "more pieces than a row can have are written as their true count, which is then refused" {
   written = read(header + "2147483647,90,45,3\n1,45,90,3\n").csv_text()
   expect written == header + "2147483648,90,45,3\n"
-  expect problem(written) == "pieces: must be 0 to 2147483647, on line 2"
+  expect problem(read, written) == "pieces: must be 0 to 2147483647, on line 2"
 }
 
 test "a rack reads back as it's written" (rows: Map<Offcut, Count>) {

@@ -1,6 +1,6 @@
 import ./layout { Layout }
 import ./rack { NoSuchOffcut }
-import ./samples { Few, Hold, Short, SmallJob, job_of, rack_of }
+import ./samples { Few, Handful, Hold, Short, SmallJob, job_of, largest_job, most, rack_of }
 import ./shop { Mm, Side }
 import ./uniform
 import ./week { Count }
@@ -105,7 +105,7 @@ test "an offcut is used for a plate just if some two cuts give it" (
 
 test "the search keeps the rules for any job and rack" (
   small: SmallJob,
-  rows: List<(Hold, Few, Short)>,
+  rows: List<(Handful, Few, Short)>,
 ) {
   alone = without_rack(samples.without_unfit(small.job()))
   offcuts = rack_of(rows.map(((pieces, length, width)) => (Count(pieces), Mm(length), Mm(width))))
@@ -113,12 +113,6 @@ test "the search keeps the rules for any job and rack" (
 }
 
 test "the largest numbers don't overflow" {
-  most = 2_147_483_647
-  job = job_of(
-    [(most, most, most), (most, most - 1, 1 << 29), (3, 1, 1)],
-    Rect { length: most, width: most },
-    Shear { blade: most, hold: 1 },
-  )
   offcuts = rack_of([(most, most, most), (most, most, most), (most, most, 1 << 30)])
-  expect lay_out(without_rack(job), offcuts).sheet_count() == 0
+  expect lay_out(without_rack(largest_job()), offcuts).sheet_count() == 0
 }

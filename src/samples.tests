@@ -1,4 +1,4 @@
-// Jobs for the other tests.
+// Jobs, racks and helpers that the other tests share.
 import ./batch { Batch }
 import ./legacy { Unfit }
 import ./plan { Job }
@@ -6,6 +6,9 @@ import ./rack { Offcut, Rack }
 import ./shop { Mm, Rect, Shear }
 import ./uniform
 import ./week { Count, Exercise }
+
+// The largest length or count.
+pub const most = 2_147_483_647
 
 // Each order is a number of plates, their length and their width.
 pub fn job_of(
@@ -20,6 +23,16 @@ pub fn job_of(
   Job { batch: Batch { thickness: 6, exercises }, sheet, shear }
 }
 
+// The sheet, the blade, the plates and their counts are as large as they can be. Three tiny plates
+// come last.
+pub fn largest_job() -> Job {
+  job_of(
+    [(most, most, most), (most, most - 1, 1 << 29), (3, 1, 1)],
+    Rect { length: most, width: most },
+    Shear { blade: most, hold: 1 },
+  )
+}
+
 // Each row is a number of pieces, their length and their width. They're as thick as `job_of`'s.
 pub fn rack_of(rows: [(Count, Mm, Mm)]) -> Rack {
   var offcuts = Rack.new()
@@ -29,6 +42,7 @@ pub fn rack_of(rows: [(Count, Mm, Mm)]) -> Rack {
 
 pub type Short = Int where 1 <= it <= 12
 pub type Few = Int where 1 <= it <= 30
+pub type Handful = Int where 1 <= it <= 4
 pub type Hold = Int where 1 <= it <= 4
 
 // Everything is small, so that exact fits, the blade and the clamps all come up often.
@@ -58,4 +72,10 @@ pub fn without_unfit(take job: Job) -> Job {
 
     return job
   }
+}
+
+// Returns the message that `read` refuses the text with, or "none".
+pub fn problem<T, E: Shown>(read: fn(Str) -> T fails E, text: Str) -> Text {
+  _ = read(text) catch e { return "{e}" }
+  "none"
 }

@@ -1,3 +1,5 @@
+import ./samples { problem }
+
 const columns: List<Text> = ["name", "count"]
 
 // Returns the line that each row begins on.
@@ -5,11 +7,6 @@ fn lines_read(text: Str) -> List<Size> {
   var lines = List<Size>()
   each_row(text, columns, cells => lines.push(cells.line))
   lines
-}
-
-fn problem(text: Str) -> Text {
-  _ = lines_read(text) catch e { return "{e}" }
-  "none"
 }
 
 type Line = Int where 0 <= it <= 3
@@ -59,7 +56,8 @@ test "any cell is refused just if it has a line break and the commas of a whole 
   var text = ",,,,,,\n"  // It's the header that says how long a row is.
   for cells in rows { csv.add_exact_row(edit text, cells, ',') }
   if commas >= 2 and not line_break.is_empty() {
-    expect problem(text).contains("ditto") and problem(text).ends_with("line {line}")
+    expect problem(lines_read, text).contains("ditto")
+      and problem(lines_read, text).ends_with("line {line}")
   } else {
     expect lines_read(text).size == 2
   }

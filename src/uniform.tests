@@ -1,5 +1,5 @@
 import ./legacy { StripSheet, Unfit }
-import ./samples { SmallJob, job_of }
+import ./samples { SmallJob, job_of, largest_job, most }
 import ./shop { Mm, Rect, Shear, Side }
 import ./strip { Strip }
 
@@ -23,13 +23,8 @@ test "a plate that's too large for the sheet or the blade, or too small to hold,
 }
 
 test "the largest numbers don't overflow in C" {
-  most = 2_147_483_647
-  sheet = Rect { length: most, width: most }
-  job = job_of([(most, most, most), (most, most - 1, 1 << 29)], sheet, Shear {
-    blade: most,
-    hold: 1,
-  })
-
+  var job = largest_job()
+  if each(true, false) { _ = job.batch.exercises.pop() }  // The tiny plates take no sheet.
   expect lay_out(job).sheet_count() == most + most.ceil_div(3)
 }
 

@@ -1,9 +1,6 @@
-const header = "exercise,plates,length,width,thickness\n"
+import ./samples { problem }
 
-fn problem(text: Str) -> Text {
-  _ = read(text) catch e { return "{e}" }
-  "none"
-}
+const header = "exercise,plates,length,width,thickness\n"
 
 test "columns are found by name, as a spreadsheet saves them" {
   text =
@@ -100,12 +97,12 @@ test "no empty rows or extra columns change the week" (clutter: List<Clutter>) {
 test "no empty rows or extra columns hide a mistake, or its line" (clutter: List<Clutter>) {
   text = cluttered(two_rows("fifty"), clutter)
   line = 1 + text.cut_text("Butt").0.count("\n")
-  expect problem(text).starts_with("width: ") and problem(text).ends_with("line {line}")
+  expect problem(read, text).starts_with("width: ") and problem(read, text).ends_with("line {line}")
 }
 
 test "a broken row is refused, and doesn't lose or change any plates" {
   row = each("Butt,1,150,50", "Butt,1,150,50,1,5", "\"Butt,1,150,50,6")
-  expect problem(header + "Lap,1,100,40,3\n{row}\nTee,1,100,40,3\n").contains("line 3")
+  expect problem(read, header + "Lap,1,100,40,3\n{row}\nTee,1,100,40,3\n").contains("line 3")
 }
 
 test "a bad cell is refused, with its line and column" {
@@ -119,25 +116,26 @@ test "a bad cell is refused, with its line and column" {
     ("Butt,1,150,50,0", "thickness"),
     ("Butt,1,150,50,3.175", "thickness"),
   )
-  message = problem(header + "Lap,1,100,40,3\n" + row)
+  message = problem(read, header + "Lap,1,100,40,3\n" + row)
   expect message.contains("line 3") and message.contains(column)
 }
 
 test "a file without the columns is refused" {
   expect read("") fails spreadsheet.NoHeader {}
-  expect problem("exercise,plates,length,width\nButt,1,150,50\n").contains("thickness")
+  expect problem(read, "exercise,plates,length,width\nButt,1,150,50\n").contains("thickness")
 }
 
 test "a file that has one of the five columns twice is refused" {
   name = each(columns)
   again = each(name, " {name.upper_ascii()}")
-  expect problem("exercise,plates,length,width,thickness,{again}\nButt,1,150,50,6,7\n")
+  expect problem(read, "exercise,plates,length,width,thickness,{again}\nButt,1,150,50,6,7\n")
     == "two columns have the same name, on line 1"
 }
 
 test "a lone exercise isn't taken for the header, and lost" {
-  expect problem("Butt,1,150,50,6\n") == "the first line has no column named exercise"
-  expect problem("exercise,plates,length,width\n") == "the first line has no column named thickness"
+  expect problem(read, "Butt,1,150,50,6\n") == "the first line has no column named exercise"
+  expect problem(read, "exercise,plates,length,width\n")
+    == "the first line has no column named thickness"
 }
 
 expect thickness_text(10) == "10 mm" and thickness_text(1.5) == "1.5 mm"
