@@ -7,11 +7,14 @@ import os
 import random
 import re
 import subprocess
-from collections import Counter
+from collections import Counter, namedtuple
 from pathlib import Path
 
 HEADING = re.compile(r"(\S+) mm, (sheet|offcut)s? (\d+)(?: to (\d+))? of (\d+)(?:, cut alike)?")
 PIECE = re.compile(r"(\S+) (\d+) x (\d+)(?: (leftover|to rack|for .+))?")
+
+# The sheets or offcuts under one heading. `finished` is the size and use of the pieces of each.
+Layout = namedtuple("Layout", "thickness source steel copies finished")
 
 
 def read_piece(text):
@@ -141,16 +144,11 @@ def run(week, stock, blade, hold, rack=None, keep=None, by_gauge=False):
     return subprocess.run(command, input=text, text=True, capture_output=True)
 
 
-def check(week, stock, blade, hold, rack=None, keep=None):
-    """Checks a week that can be cut, and returns what's printed."""
-    result = run(week, stock, blade, hold, rack, keep)
-    assert (result.returncode, result.stderr) == (0, ""), result
-
-    plates, used, leftovers, wanted, plate_area, offcut_area = (Counter() for _ in range(6))
-    announced, listed, from_sheets = set(), set(), set()
-    untouched, racked, order = piles(rack), Counter(), []
-    for layout in result.stdout.split("\n\n")[:-1]:
-        heading, *lines = layout.splitlines()
+def follow_list(printed, stock, blade, hold):
+    """Follows the cuts under each heading, checks the headings, and returns their Layouts."""
+    layouts, used, announced, listed = [], Counter(), set(), set()
+    for text in printed.split("\n\n")[:-1]:
+        heading, *lines = text.splitlines()
         thickness, source, first, last, out_of = HEADING.fullmatch(heading).groups()
         announced.add(((thickness, source), int(out_of)))
         assert (thickness, *lines) not in listed, heading
@@ -158,65 +156,131 @@ def check(week, stock, blade, hold, rack=None, keep=None):
         assert int(first) == used[thickness, source] + 1, heading
         copies = int(last or first) - int(first) + 1
         used[thickness, source] += copies
+
         steel = sheet_for(stock, thickness)
         if source == "offcut":
-            steel = tuple(map(int, re.search(r"offcut (\d+) x (\d+)", layout).groups()))
-            untouched[thickness, *steel] -= copies
-            assert untouched[thickness, *steel] >= 0, heading
-            offcut_area[thickness] += copies * steel[0] * steel[1]
-        order.append((float(thickness), source == "sheet", -steel[0], -steel[1]))
-
+            steel = tuple(map(int, re.search(r"offcut (\d+) x (\d+)", text).groups()))
         finished = follow(lines, source, steel, blade, hold)
         assert any(use.startswith("for ") for _, use in finished), heading
-        for size, use in finished:
-            if not use.startswith("for "):
-                is_kept = keep and min(size) >= min(keep) and max(size) >= max(keep)
-                assert use == ("to rack" if is_kept else "leftover"), heading
-                racked[thickness, max(size), min(size)] += copies if is_kept else 0
-                leftovers[thickness] += copies * size[0] * size[1]
-            else:
-                plates[use.removeprefix("for "), min(size), max(size), thickness] += copies
-                if source == "sheet":
-                    from_sheets.add((thickness, size))
+        layouts.append(Layout(thickness, source, steel, copies, finished))
 
+    assert announced == set(used.items()), announced
+    order = [(float(each.thickness), each.source == "sheet", -each.steel[0], -each.steel[1])
+             for each in layouts]
+    assert order == sorted(order)
+    return layouts
+
+
+def plates_of(layout):
+    """Returns the size and the exercise of each plate."""
+    return [(size, use.removeprefix("for ")) for size, use in layout.finished
+            if use.startswith("for ")]
+
+
+def leftovers_of(layout):
+    """Returns the size and the mark of each leftover."""
+    return [(size, use) for size, use in layout.finished if not use.startswith("for ")]
+
+
+def check_plates(layouts, week):
+    """Checks that each exercise gets exactly its plates."""
+    plates, wanted = Counter(), Counter()
+    for layout in layouts:
+        for size, name in plates_of(layout):
+            plates[name, min(size), max(size), layout.thickness] += layout.copies
     for name, count, length, width, thickness in week:
         wanted[name, min(length, width), max(length, width), thickness] += count
-        plate_area[thickness] += count * length * width
     assert plates == wanted
-    assert announced == set(used.items()), announced
-    assert order == sorted(order)
-    for own, *offcut in +untouched:
+
+
+def take_offcuts(layouts, rack):
+    """Checks that each offcut that's cut is on the rack, and returns the piles that are left."""
+    untouched = piles(rack)
+    for thickness, source, steel, copies, _ in layouts:
+        if source == "offcut":
+            untouched[thickness, *steel] -= copies
+            assert untouched[thickness, *steel] >= 0, (thickness, steel)
+    return +untouched
+
+
+def check_rack_comes_first(layouts, untouched, blade, hold):
+    from_sheets = {(layout.thickness, size) for layout in layouts if layout.source == "sheet"
+                   for size, _ in plates_of(layout)}
+    for own, *offcut in untouched:
         for thickness, plate in from_sheets:
             assert own != thickness or not gives_in_two_cuts(offcut, plate, blade, hold), offcut
 
-    *rows, total = read_table(result.stdout)
+
+def check_rack_costs_no_sheet(printed, printed_without_rack):
+    for row, without in zip(read_table(printed)[:-1], read_table(printed_without_rack)):
+        assert int(row[3].replace(",", "")) <= int(without[3].replace(",", "")), row
+
+
+def check_table_row(row, numbers, layouts, exercises, sheet, blade, hold, has_rack):
+    """Checks one thickness's row against that thickness's layouts and exercises."""
+    before, now, saved, in_plates, in_leftovers, in_sheets, *in_offcuts = numbers
+    sheets = sum(layout.copies for layout in layouts if layout.source == "sheet")
+    plate_area = sum(count * length * width for _, count, length, width, _ in exercises)
+    leftover_area = sum(layout.copies * size[0] * size[1]
+                        for layout in layouts for size, _ in leftovers_of(layout))
+    offcut_area = sum(layout.copies * layout.steel[0] * layout.steel[1]
+                      for layout in layouts if layout.source == "offcut")
+
+    assert row[1] == f"{sheet[0]} x {sheet[1]}", row
+    assert before == old_sheets(exercises, sheet, blade, hold), row
+    assert now == sheets <= before and saved == before - now, row
+    assert (in_plates, in_leftovers) == (plate_area, leftover_area), row
+    assert in_sheets == now * sheet[0] * sheet[1], row
+    assert in_offcuts == ([offcut_area] if has_rack else []), row
+    assert in_plates + in_leftovers == in_sheets + sum(in_offcuts), row
+
+
+def check_table(printed, layouts, week, stock, blade, hold, has_rack):
+    *rows, total = read_table(printed)
     table = [row[2:] for row in rows] + [total[1:]]
     figures = [[int(cell.replace(",", "")) for cell in cells] for cells in table]
     assert figures[-1] == [sum(column) for column in zip(*figures[:-1])]
-    assert [row[0] for row in rows] == [f"{each} mm" for each in sorted(plate_area, key=float)]
-    for row, numbers in zip(rows, figures):
-        before, now, saved, in_plates, in_leftovers, in_sheets, *in_offcuts = numbers
-        thickness = row[0].removesuffix(" mm")
-        sheet = sheet_for(stock, thickness)
-        assert row[1] == f"{sheet[0]} x {sheet[1]}", row
-        of_thickness = [exercise for exercise in week if exercise[4] == thickness]
-        assert before == old_sheets(of_thickness, sheet, blade, hold), row
-        assert now == used[thickness, "sheet"] <= before and saved == before - now, row
-        assert (in_plates, in_leftovers) == (plate_area[thickness], leftovers[thickness]), row
-        assert in_sheets == now * sheet[0] * sheet[1], row
-        assert in_offcuts == ([] if rack is None else [offcut_area[thickness]]), row
-        assert in_plates + in_leftovers == in_sheets + sum(in_offcuts), row
 
-    if rack is not None:
-        alone = read_table(run(week, stock, blade, hold).stdout)
-        for row, without in zip(rows, alone):
-            assert int(row[3].replace(",", "")) <= int(without[3].replace(",", "")), row
+    thicknesses = sorted({exercise[4] for exercise in week}, key=float)
+    assert [row[0] for row in rows] == [f"{thickness} mm" for thickness in thicknesses]
+    for thickness, row, numbers in zip(thicknesses, rows, figures):
+        own_layouts = [layout for layout in layouts if layout.thickness == thickness]
+        exercises = [exercise for exercise in week if exercise[4] == thickness]
+        sheet = sheet_for(stock, thickness)
+        check_table_row(row, numbers, own_layouts, exercises, sheet, blade, hold, has_rack)
+
+
+def check_next_rack(layouts, untouched, keep):
+    """Checks which leftovers are marked `to rack`, and with a size to keep, next.csv too."""
+    next_rack = untouched.copy()
+    for layout in layouts:
+        for size, mark in leftovers_of(layout):
+            is_kept = keep and min(size) >= min(keep) and max(size) >= max(keep)
+            assert mark == ("to rack" if is_kept else "leftover"), (layout.thickness, size)
+            if is_kept:
+                next_rack[layout.thickness, max(size), min(size)] += layout.copies
 
     if keep:
-        kept = [(pieces, length, width, thickness)
-                for (thickness, length, width), pieces in (untouched + racked).items()]
-        kept.sort(key=lambda row: (float(row[3]), -row[1], -row[2]))
-        assert Path("next.csv").read_text() == csv_text("pieces,length,width,thickness", kept)
+        rows = [(pieces, length, width, thickness)
+                for (thickness, length, width), pieces in next_rack.items()]
+        rows.sort(key=lambda row: (float(row[3]), -row[1], -row[2]))
+        assert Path("next.csv").read_text() == csv_text("pieces,length,width,thickness", rows)
+
+
+def check(week, stock, blade, hold, rack=None, keep=None):
+    """Checks a week that can be cut, and returns what's printed."""
+    result = run(week, stock, blade, hold, rack, keep)
+    assert (result.returncode, result.stderr) == (0, ""), result
+
+    layouts = follow_list(result.stdout, stock, blade, hold)
+    check_plates(layouts, week)
+    check_table(result.stdout, layouts, week, stock, blade, hold, has_rack=rack is not None)
+
+    untouched = take_offcuts(layouts, rack)
+    check_rack_comes_first(layouts, untouched, blade, hold)
+    if rack is not None:
+        check_rack_costs_no_sheet(result.stdout, run(week, stock, blade, hold).stdout)
+    check_next_rack(layouts, untouched, keep)
     return result.stdout
 
 
