@@ -27,6 +27,13 @@ test "--next-rack and --keep go together" with scenarios {
   })
 }
 
+test "--keep by itself asks for --next-rack" with scenarios {
+  with_tool(() => {
+    result = run_command("{shop_options} --keep 200x200", input: header + "Pad,1,1200,1000,3\n")
+    expect result.exit_code == 2 and result.stdout == "" and result.stderr.contains("--next-rack")
+  })
+}
+
 test "a second --blade, --hold, --rack, --keep or --next-rack is refused" with scenarios {
   with_tool(() => {
     offcuts = rack_header + "5,900,900,3\n"

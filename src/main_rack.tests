@@ -132,6 +132,23 @@ test "untouched offcuts stay on the rack, however small and of any thickness" wi
   })
 }
 
+test "a week with no plates passes the rack on, with one row for each size" with scenarios {
+  with_tool(() => {
+    write_file("rack.csv", rack_header + "1,100,400,3\n1,400,100,3.0\n")
+    result = run_command(
+      "{shop_options} --rack rack.csv --keep 500x500 --next-rack next.csv",
+      input: header,
+    )
+    expect result.exit_code == 0 and result.stdout == """
+      Sheets used, before (uniform strips) and now
+      Thickness  Sheet  Before  Now  Saved  Plates mm2  Leftovers mm2  Sheets mm2  Offcuts mm2
+      Total                  0    0      0           0              0           0            0
+
+      """
+    expect read_file("next.csv") == rack_header + "2,400,100,3\n"
+  })
+}
+
 test "a piece that gives no plate stays whole, and goes on the rack" with scenarios {
   with_tool(() => {
     result = run_command(

@@ -16,6 +16,14 @@ test "a week that can't be cut is refused, and no cuts are printed" with scenari
   })
 }
 
+test "one thickness with no size of sheet stops the others too" with scenarios {
+  with_tool(() => {
+    week = header + "Lap,2,200,100,3\nButt,2,150,50,6\n"
+    expect run_command("{shear_options} --sheet 2000x1000x3", input: week)
+      == refusal("no --sheet is given for 6 mm")
+  })
+}
+
 test "a week that's refused without a rack is refused with one" with scenarios {
   with_tool(() => {
     write_file("rack.csv", rack_header + "1,30,30,3\n2,150,50,6\n")

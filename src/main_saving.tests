@@ -104,6 +104,20 @@ test "a week that's piped in isn't replaced" with scenarios {
   })
 }
 
+test "a file with both a week's and a rack's columns isn't replaced" with scenarios {
+  with_tool(() => {
+    both = "pieces,{header}4,Lap,2,200,100,3\n"
+    write_file("both.csv", both)
+    write_file("rack.csv", rack_header + "1,400,100,3\n")
+    result = run_command(
+      "{shop_options} --rack rack.csv --keep 200x200 --next-rack both.csv",
+      input: header + "Lap,2,200,100,3\n",
+    )
+    expect result.exit_code == 2 and result.stdout == "" and result.stderr.contains("overwrite")
+    expect read_file("both.csv") == both
+  })
+}
+
 test "a file that can't be read isn't taken for a rack" with scenarios {
   with_tool(() => {
     write_file("next.csv", first_try)
@@ -138,6 +152,27 @@ test "a week that's refused leaves the next rack as it was" with scenarios {
     week = header + each("Tab,1,30,30,6\n", "Tab,one,90,90,6\n")
     result = run_command("{rack_options} --keep 200x200", input: week)
     expect result.exit_code == 1 and read_file("next.csv") == first_try
+  })
+}
+
+test "the list is printed even if the next rack's folder is missing" with scenarios {
+  with_tool(() => {
+    result = run_command(
+      "{shop_options} --keep 200x200 --next-rack missing/next.csv",
+      input: header + "Pad,1,1200,1000,3\n",
+    )
+    expect result.exit_code == 3 and result.stderr.contains("the next rack wasn't saved")
+    expect result.stdout == """
+      3 mm, sheet 1 of 1
+      Cut  Piece              Gauge  Across  Drops                   Held
+        1  sheet 2000 x 1000   1200    1000  1a 1200 x 1000 for Pad  1b 800 x 1000 to rack
+
+      Sheets used, before (uniform strips) and now
+      Thickness  Sheet        Before  Now  Saved  Plates mm2  Leftovers mm2  Sheets mm2
+      3 mm       2000 x 1000       1    1      0   1,200,000        800,000   2,000,000
+      Total                        1    1      0   1,200,000        800,000   2,000,000
+
+      """
   })
 }
 

@@ -39,6 +39,11 @@ test "marks in different columns can still make the rows part of the header" {
   expect lines_read(with_marks([(0, 3), (1, 0), (1, 1), (3, 0)])).is_empty()
 }
 
+test "a header that hides a row still has its columns, and is refused before they're looked for" {
+  expect has_header("name,count,\"\nLap,4,\"\n", columns)
+  expect problem(lines_read, "name,room,\"\nLap,B2,\"\n").contains("ditto")
+}
+
 test "any cell is refused just if it has a line break and the commas of a whole row" {
   var rows: List<List<Text>> = [
     ["name", "count", "note"],
