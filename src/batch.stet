@@ -1,6 +1,7 @@
 // The week's exercises, gathered by thickness. The old module does that, and it's checked here.
 import ./legacy { Legacy }
-import ./week { Exercise, Thickness }
+import ./shop { Thickness }
+import ./week { Exercise }
 
 pub data Batch { thickness: Thickness, exercises: List<Exercise> }
 

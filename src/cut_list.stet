@@ -3,7 +3,8 @@ import unicode
 import ./gauge_order
 import ./next_rack { Keep }
 import ./plan { Plan, Run, Source }
-import ./week { Exercise, thickness_text }
+import ./shop { thickness_text }
+import ./week { Exercise }
 
 // Cut 7 makes 7a, which drops, and 7b, which is held. `numbers` has the number that each of the
 // layout's cuts is listed under.

@@ -2,9 +2,8 @@
 // make thousands. The best is kept as a Pattern, which can be replayed as a Layout.
 import random
 import ./layout { Layout }
-import ./shop { Mm, Rect, Shear, Side }
+import ./shop { Count, Mm, Rect, Shear, Side }
 import ./strip { Strip }
-import ./week { Count }
 
 // What to do with the next free piece. The parts that it leaves are filled in the same way, which
 // is how cuts come to be nested.

@@ -1,8 +1,7 @@
 // The old C module in legacy/, which legacy.c connects to this port. Nothing is proved about it,
 // so its callers check what it answers.
-import ./shop { Rect, Shear }
+import ./shop { Count, Rect, Shear, Thickness }
 import ./strip { Strip }
-import ./week { Count, Thickness }
 
 // `members` are positions in the list that was gathered.
 pub data Group { thickness: Thickness, members: List<Size> }

@@ -11,10 +11,10 @@ import ./cut_list
 import ./next_rack { Keep }
 import ./planner { Problem }
 import ./rack { Rack }
-import ./shop { Mm, Shear }
+import ./shop { Mm, Shear, thickness_text }
 import ./stock { Stock }
 import ./summary
-import ./week { Exercise, thickness_text }
+import ./week { Exercise }
 
 // Plans the cuts that turn steel sheets into practice plates. Sizes are in mm.
 data Options {

@@ -2,9 +2,8 @@
 import random
 import ./draft { Demand, Pattern }
 import ./plan { Job, Plan, Run }
-import ./shop { Rect }
+import ./shop { Count, Rect }
 import ./trim
-import ./week { Count }
 
 // About how many times the search may weigh an exercise against a piece, for one thickness. It's
 // a count and not a time, so that the same week always gives the same cuts.

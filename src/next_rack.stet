@@ -3,9 +3,8 @@ import ./layout { Piece }
 import ./plan { Plan, Run }
 import ./planner { Comparison }
 import ./rack { Offcut, Rack }
-import ./shop { Rect }
+import ./shop { Rect, Thickness }
 import ./stock { SheetSize }
-import ./week { Thickness }
 
 // The smallest leftover that's worth racking, written as 200x200.
 pub data Keep { size: Rect }

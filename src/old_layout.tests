@@ -5,9 +5,8 @@ import random
 import ./legacy { Legacy, Order, Unfit }
 import ./plan { Job }
 import ./samples { SmallJob, job_of }
-import ./shop { Mm, Rect, Shear }
+import ./shop { Count, Mm, Rect, Shear }
 import ./uniform
-import ./week { Count }
 
 data PlainStrip { exercise: Int, depth: Int, pitch: Int, plates: Int }
 data PlainSheet { room: Int, strips: List<PlainStrip> }

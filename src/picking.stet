@@ -3,8 +3,7 @@ import random
 import ./draft { Demand, Pattern }
 import ./plan { Job, Run }
 import ./rack { Pile }
-import ./shop { Rect, Shear }
-import ./week { Count }
+import ./shop { Count, Rect, Shear }
 
 // About how many times the search may weigh an exercise against a piece. A small job stops after
 // `max_changes`, before it has used that effort.

@@ -5,8 +5,8 @@ part proofs/plan
 import ./batch { Batch }
 import ./layout { Layout, Piece }
 import ./rack { Offcut, Rack }
-import ./shop { Rect, Shear }
-import ./week { Count, Exercise, Thickness }
+import ./shop { Count, Rect, Shear, Thickness }
+import ./week { Exercise }
 
 // What there is to cut, from what, and on which shear.
 pub data Job { batch: Batch, sheet: Rect, shear: Shear }

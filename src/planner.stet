@@ -6,10 +6,10 @@ import ./nested
 import ./plan { Job, Plan, WrongPlan }
 import ./rack { Rack }
 import ./reuse
-import ./shop { Rect, Shear }
+import ./shop { Rect, Shear, Thickness }
 import ./stock { Stock }
 import ./uniform
-import ./week { Exercise, Thickness }
+import ./week { Exercise }
 
 // One thickness's plan, beside the old module's.
 pub type Comparison { pub readonly before: Plan, pub readonly now: Plan }

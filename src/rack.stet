@@ -1,8 +1,7 @@
 // The offcuts that are kept from earlier weeks.
 import csv
-import ./shop { Mm, Rect }
+import ./shop { Count, CountOrZero, Mm, Rect, Thickness }
 import ./spreadsheet
-import ./week { Count, CountOrZero, Thickness }
 
 // A piece is the same offcut whichever way round it lies, so its longer side is its length.
 pub data Offcut { thickness: Thickness, size: Rect } where size.length >= size.width
@@ -78,7 +77,7 @@ pub fn Rack.csv_text(self) -> Text {
   var text = "{columns.join(",")}\n"
   for pile in @piles() {
     size = pile.offcut.size
-    thickness = pile.offcut.thickness.text().without_trailing_zeros()
+    thickness = shop.thickness_number(pile.offcut.thickness)
     text.add("{pile.pieces},{size.length},{size.width},{thickness}\n")
   }
 

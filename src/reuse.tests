@@ -1,9 +1,8 @@
 import ./layout { Layout }
 import ./rack { NoSuchOffcut }
 import ./samples { Few, Handful, Hold, Short, SmallJob, job_of, largest_job, most, rack_of }
-import ./shop { Mm, Side }
+import ./shop { Count, Mm, Side }
 import ./uniform
-import ./week { Count }
 
 fn without_rack(job: Job) -> Plan { nested.lay_out(uniform.lay_out(job), effort: 20_000) }
 

@@ -3,9 +3,9 @@ import ./batch { Batch }
 import ./legacy { Unfit }
 import ./plan { Job }
 import ./rack { Offcut, Rack }
-import ./shop { Mm, Rect, Shear }
+import ./shop { Count, Mm, Rect, Shear }
 import ./uniform
-import ./week { Count, Exercise }
+import ./week { Exercise }
 
 // The largest length or count.
 pub const most = 2_147_483_647

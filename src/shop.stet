@@ -1,7 +1,20 @@
-// Sizes of steel, and what the shear can do to them.
+// Counts and sizes of steel, and what the shear can do to them.
 
 // A length in millimeters. The limit is that of the old module's C ints.
 pub type Mm = Int where 1 <= it <= 2_147_483_647
+
+// How many plates or pieces there are, with the same limit. A row of a file may say 0.
+pub type Count = Int where 1 <= it <= 2_147_483_647
+pub type CountOrZero = Int where 0 <= it <= 2_147_483_647
+
+pub type Hundredths = Decimal(2)
+
+// In millimeters.
+pub type Thickness = Hundredths where it > 0, "must be more than 0"
+
+pub fn thickness_number(thickness: Thickness) -> Text { thickness.text().without_trailing_zeros() }
+
+pub fn thickness_text(thickness: Thickness) -> Text { "{thickness_number(thickness)} mm" }
 
 pub type Side = length | width
 

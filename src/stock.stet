@@ -1,6 +1,5 @@
 // The sizes of sheet that the school buys.
-import ./shop { Mm, Rect }
-import ./week { Thickness }
+import ./shop { Hundredths, Mm, Rect, Thickness }
 
 // A size of sheet, written as 2000x1000, or as 2000x1000x6 if it's only for one thickness.
 pub data SheetSize { size: Rect, thickness: Thickness? }
@@ -20,7 +19,7 @@ pub SheetSize is FromText {
     (width, thickness) = rest.cut('x')
     size = Rect { length: try Mm.of(try length.to_int()), width: try Mm.of(try width.to_int()) }
     some(digits) = thickness else return SheetSize { size, thickness: none }
-    SheetSize { size, thickness: try Thickness.of(try week.Hundredths.read(digits)) }
+    SheetSize { size, thickness: try Thickness.of(try Hundredths.read(digits)) }
   }
 }
 

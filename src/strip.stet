@@ -1,7 +1,6 @@
 // A row of like plates, which both the old layout and the search are built from.
 import ./layout { Layout, Refusal }
-import ./shop { Mm, Side }
-import ./week { Count }
+import ./shop { Count, Mm, Side }
 
 // The strip is `depth` deep, and each of its plates takes `pitch` of its run.
 pub data Strip { exercise: Size, depth: Mm, pitch: Mm, plates: Count }

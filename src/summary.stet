@@ -1,7 +1,8 @@
 // The closing table, which compares the sheets consumed and accounts for their area.
 import unicode
 import ./planner { Comparison }
-import ./week { thickness_text }
+import ./shop { thickness_text }
+import ./week
 
 // In the order of the headings.
 fn figures(plans: Comparison) -> List<i128> {

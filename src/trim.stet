@@ -1,7 +1,7 @@
 // Takes the cuts that aren't needed out of layouts, and leaves the others as they are.
 import ./layout { Layout }
 import ./plan { Plan, Run }
-import ./week { Count }
+import ./shop { Count }
 
 // Makes just those of the layout's cuts that lead to a plate for which `is_needed` is set.
 fn recut(whole: Layout, take is_needed: List<Bool>) -> Layout {

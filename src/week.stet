@@ -1,19 +1,7 @@
 // The week's exercises, as the teachers list them in a spreadsheet.
 import csv
-import ./shop { Mm, Rect }
+import ./shop { Count, CountOrZero, Mm, Rect, Thickness }
 import ./spreadsheet
-
-// As with lengths, the limit is that of the old module's C ints.
-pub type Count = Int where 1 <= it <= 2_147_483_647
-
-pub type Hundredths = Decimal(2)
-
-// In millimeters.
-pub type Thickness = Hundredths where it > 0, "must be more than 0"
-
-pub fn thickness_text(thickness: Thickness) -> Text {
-  "{thickness.text().without_trailing_zeros()} mm"
-}
 
 pub data Exercise { name: Text, plates: Count, size: Rect, thickness: Thickness }
 
@@ -23,7 +11,6 @@ pub spec fn area_asked_for(exercises: [Exercise]) -> Int {
 }
 
 type Name = Text where not it.is_blank(), "can't be blank"
-pub type CountOrZero = Int where 0 <= it <= 2_147_483_647
 
 const columns: List<Text> = ["exercise", "plates", "length", "width", "thickness"]
 

@@ -137,5 +137,3 @@ test "a lone exercise isn't taken for the header, and lost" {
   expect problem(read, "exercise,plates,length,width\n")
     == "the first line has no column named thickness"
 }
-
-expect thickness_text(10) == "10 mm" and thickness_text(1.5) == "1.5 mm"
