@@ -1,7 +1,7 @@
 // The numbered cuts that the operator follows.
 import unicode
 import ./gauge_order
-import ./next_rack { Keep }
+import ./keep { Keep }
 import ./plan { Plan, Run, Source }
 import ./shop { thickness_text }
 import ./week { Exercise }

@@ -8,7 +8,8 @@ import cli
 import io
 import system
 import ./cut_list
-import ./next_rack { Keep }
+import ./keep { Keep }
+import ./next_rack
 import ./planner { Problem }
 import ./rack { Rack }
 import ./shop { Mm, Shear, thickness_text }

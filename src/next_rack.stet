@@ -1,41 +1,10 @@
 // What's on the rack once the week has been cut.
+import ./keep { Keep, is_worth_racking }
 import ./layout { Piece }
 import ./plan { Plan, Run }
 import ./planner { Comparison }
 import ./rack { Offcut, Rack }
-import ./shop { Rect, Thickness }
-import ./stock { SheetSize }
-
-// The smallest leftover that's worth racking, written as 200x200.
-pub data Keep { size: Rect }
-
-pub Keep is Shown {
-  fn text(self) -> Text { "{@size.length}x{@size.width}" }
-}
-
-pub Keep is FromText {
-  misfit = "must be LENGTHxWIDTH, in mm"
-
-  fn read(text: Str) -> Keep? {
-    some(SheetSize { size, thickness: none }) = SheetSize.read(text) else return none
-    Keep { size }
-  }
-}
-
-// Whether the piece is a leftover of at least that size, either way round.
-pub spec fn is_worth_racking(piece: Piece, keep: Keep) -> Bool {
-  piece.fate == :leftover
-    and ((piece.size.length >= keep.size.length and piece.size.width >= keep.size.width)
-      or (piece.size.length >= keep.size.width and piece.size.width >= keep.size.length))
-}
-
-pub fn Keep.racks(self, piece: Piece) -> Bool {
-  claim result == is_worth_racking(piece, self)
-
-  least = @size.longer_side_first()
-  size = piece.size.longer_side_first()
-  piece.fate is :leftover and size.length >= least.length and size.width >= least.width
-}
+import ./shop { Thickness }
 
 spec fn is_racked_as(piece: Piece, thickness: Thickness, keep: Keep, offcut: Offcut) -> Bool {
   is_worth_racking(piece, keep)

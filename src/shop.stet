@@ -29,6 +29,14 @@ Rect is Shown {
   fn text(self) -> Text { "{@length} x {@width}" }
 }
 
+// On the command line, a size is written as 2000x1000.
+pub fn Rect.option_text(self) -> Text { "{@length}x{@width}" }
+
+pub fn Rect.from_option(text: Str) -> Rect? {
+  (length, some(width)) = text.cut('x') else return none
+  Rect { length: try Mm.of(try length.to_int()), width: try Mm.of(try width.to_int()) }
+}
+
 pub fn Rect.area(self) -> Int { @length * @width }
 
 pub fn Rect.turned(self) -> Rect { Rect { length: @width, width: @length } }

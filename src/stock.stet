@@ -1,12 +1,12 @@
 // The sizes of sheet that the school buys.
-import ./shop { Hundredths, Mm, Rect, Thickness }
+import ./shop { Hundredths, Rect, Thickness }
 
 // A size of sheet, written as 2000x1000, or as 2000x1000x6 if it's only for one thickness.
 pub data SheetSize { size: Rect, thickness: Thickness? }
 
 pub SheetSize is Shown {
   fn text(self) -> Text {
-    size = "{@size.length}x{@size.width}"
+    size = @size.option_text()
     if @thickness is some(thickness) { "{size}x{thickness}" } else { size }
   }
 }
@@ -15,10 +15,12 @@ pub SheetSize is FromText {
   misfit = "must be LENGTHxWIDTH or LENGTHxWIDTHxTHICKNESS, in mm"
 
   fn read(text: Str) -> SheetSize? {
-    (length, some(rest)) = text.cut('x') else return none
-    (width, thickness) = rest.cut('x')
-    size = Rect { length: try Mm.of(try length.to_int()), width: try Mm.of(try width.to_int()) }
-    some(digits) = thickness else return SheetSize { size, thickness: none }
+    if Rect.from_option(text) is some(general) {
+      return SheetSize { size: general, thickness: none }
+    }
+
+    (sides, some(digits)) = text.cut_last('x') else return none
+    size = try Rect.from_option(sides)
     SheetSize { size, thickness: try Thickness.of(try Hundredths.read(digits)) }
   }
 }
