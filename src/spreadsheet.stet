@@ -43,15 +43,22 @@ fn refuse_hidden_row(reader: csv.Reader, cells_per_row: Size) {
   }
 }
 
-// Returns where each of `columns` is in the header, which is the reader's current row.
-fn find_columns(reader: csv.Reader, columns: [Text]) -> List<Size> {
-  names = reader.row.map(name => name.trim().lower_ascii())
+// The first row that has anything in it. Its names are trimmed, and in lower case.
+type Header { names: List<Text>, line: Size }
+
+// Leaves the reader at the header's row.
+fn read_header(edit reader: csv.Reader) -> Header {
+  if not next_filled_row(edit reader) { fail NoHeader {} }
+  Header { names: reader.row.map(name => name.trim().lower_ascii()), line: reader.line }
+}
+
+fn Header.positions_of(self, columns: [Text]) -> List<Size> {
   columns.map(name => {
-    if names.count(other => other == name) > 1 {
-      fail csv.ParseError { line: reader.line, kind: :duplicate_column }
+    if @names.count(other => other == name) > 1 {
+      fail csv.ParseError { line: @line, kind: :duplicate_column }
     }
 
-    names.find(name) else fail NoColumn { name }
+    @names.find(name) else fail NoColumn { name }
   })
 }
 
@@ -62,13 +69,7 @@ pub fn has_header(file: [u8], columns: [Text]) -> Bool {
   for line in file.split_inclusive('\n') { text.add(line.utf8() else break) }
 
   var reader = csv.reader(text, ',')
-  {
-    if not next_filled_row(edit reader) { return false }
-    _ = find_columns(reader, columns)
-  } catch _ {
-    return false
-  }
-
+  _ = (read_header(edit reader).positions_of(columns)) catch _ { return false }
   true
 }
 
@@ -91,10 +92,10 @@ pub fn Cells.decode<T: csv.Csv + Owned>(self) -> T {
 // Passes on each row below the header that has anything in one of `columns`.
 pub fn each_row<E>(text: Str, columns: [Text], handle: fn(Cells) fails E) {
   var reader = csv.reader(text, ',')
-  if not next_filled_row(edit reader) { fail NoHeader {} }
-  cells_per_row = reader.row.size
+  header = read_header(edit reader)
+  cells_per_row = header.names.size
   refuse_hidden_row(reader, cells_per_row)
-  positions = find_columns(reader, columns)
+  positions = header.positions_of(columns)
 
   while next_filled_row(edit reader) {
     refuse_hidden_row(reader, cells_per_row)
