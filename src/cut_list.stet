@@ -57,7 +57,7 @@ data Alike { run: Size, copies: Int = 0 }
 fn source_text(plan: Plan, source: Source, keep: Keep?, by_gauge: Bool) -> Text {
   exercises = plan.job.batch.exercises
   longest_first = List.filled_by(plan.runs.size, at => at).sorted_by(at => {
-    (-plan.runs[at].layout.sheet.length, -plan.runs[at].layout.sheet.width)
+    (-plan.runs[at].layout.steel.length, -plan.runs[at].layout.steel.width)
   })
 
   // Two runs are cut alike if an exercise has two rows of one size. They're compared in their own

@@ -22,10 +22,10 @@ type Draft {
   largest_leftover: Int = 0,
 }
 
-// `made` has each exercise that's on the sheet, and its number of plates there.
+// `made` has each exercise that's on the steel, and its number of plates there.
 pub type Pattern {
   shear: Shear,
-  pub readonly sheet: Rect,
+  pub readonly steel: Rect,
   moves: List<Move>,
   pub readonly made: List<(Size, Count)>,
   pub readonly worth: F64,
@@ -35,8 +35,8 @@ pub type Pattern {
 // The share of a strip's end that other plates are expected to fill.
 const end_credit = 0.7
 
-fn Draft.new(shear: Shear, sheet: Rect, demands: [Demand]) -> Draft {
-  Draft { shear, demands: copy demands, free: [sheet] }
+fn Draft.new(shear: Shear, steel: Rect, demands: [Demand]) -> Draft {
+  Draft { shear, demands: copy demands, free: [steel] }
 }
 
 // Adds what's left of a piece when `used` is taken off its `side`, if anything is.
@@ -139,16 +139,16 @@ fn Draft.random_move(self, edit rng: random.Rng) -> Move? {
 // A large leftover is worth keeping for another week, and fewer moves mean fewer cuts.
 fn Draft.merit(self) -> (F64, Int, Int) { (@worth, @largest_leftover, -@moves.size) }
 
-// Fills a sheet, and then tries to do better: each try keeps the best draft's first moves, makes
+// Fills the steel, and then tries to do better: each try keeps the best draft's first moves, makes
 // one at random, and finishes from there. The tries move from the first cut to the last.
 pub fn fill(
   shear: Shear,
-  sheet: Rect,
+  steel: Rect,
   demands: [Demand],
   tries: Size,
   edit rng: random.Rng,
 ) -> Pattern {
-  var kept = Draft.new(shear, sheet, demands)
+  var kept = Draft.new(shear, steel, demands)
   var best = copy kept
   best.finish()
   for tried in 0..tries {
@@ -169,7 +169,7 @@ pub fn fill(
   }
 
   Draft { moves, worth, largest_leftover, .. } = take best
-  Pattern { shear, sheet, moves, made, worth, largest_leftover }
+  Pattern { shear, steel, moves, made, worth, largest_leftover }
 }
 
 pub fn Pattern.move_count(self) -> Size { @moves.size }
@@ -184,23 +184,23 @@ pub fn Pattern.repeat(self, edit demands: [Demand], most: Int = Int.max_value())
 
 // Fails only if the search has proposed a cut that can't be made.
 pub fn Pattern.layout(self) -> Layout {
-  var sheet = Layout.new(@shear, @sheet), free: List<Size> = [0]
+  var layout = Layout.new(@shear, @steel), free: List<Size> = [0]
   for move in @moves {
     piece = free.pop() else panic("a move is made for a free piece")
     match move {
       :strip(side, strip) => {
-        (end, rest) = strip.cut_from(edit sheet, piece, side)
+        (end, rest) = strip.cut_from(edit layout, piece, side)
         for part in [rest, end] {
           if part is some(made) { free.push(made) }
         }
       }
       :divide(side, at) => {
-        (part, rest) = sheet.cut(piece, side, at)
+        (part, rest) = layout.cut(piece, side, at)
         free.extend([rest, part])
       }
       :leave => {}
     }
   }
 
-  sheet
+  layout
 }

@@ -1,4 +1,4 @@
-// Puts a sheet's cuts in an order that seldom moves the back gauge.
+// Puts a layout's cuts in an order that seldom moves the back gauge.
 part proofs/gauge_order
 
 import ./layout { Layout }
@@ -55,7 +55,7 @@ fn Ready.take_next(edit self, layout: Layout) -> Size? {
   next
 }
 
-// Whether the piece that `cut` divides is the sheet, or comes from one of the cuts that are `done`.
+// Whether the piece that `cut` divides is the steel, or comes from one of the cuts that are `done`.
 spec fn has_its_piece(layout: Layout, cut: Int, done: [Size]) -> Bool {
   piece = layout.cuts[cut].piece
   piece == 0 or any maker in done { piece == 2 * maker + 1 or piece == 2 * maker + 2 }

@@ -1,5 +1,5 @@
-// The cuts in one sheet. A Layout starts as a whole sheet and refuses any cut that can't be made,
-// so the claims below hold no matter who proposed the cuts.
+// The cuts in one sheet or offcut. A Layout starts as that steel in one piece, and refuses any cut
+// that can't be made, so the claims below hold no matter who proposed the cuts.
 import ./shop { Mm, Rect, Shear, Side }
 
 // What becomes of a piece. `cut` and `exercise` are positions in their lists.
@@ -10,14 +10,14 @@ pub data Piece { size: Rect, fate: Fate = :leftover }
 // Divides `side` of the piece at position `piece`.
 pub data Cut { piece: Size, side: Side }
 
-// Piece 0 is the sheet. Cut n makes piece 2n + 1, which drops, and piece 2n + 2, which is held.
+// Piece 0 is the steel. Cut n makes piece 2n + 1, which drops, and piece 2n + 2, which is held.
 pub type Layout {
   pub readonly shear: Shear,
-  pub readonly sheet: Rect,
+  pub readonly steel: Rect,  // the size of the sheet or offcut
   pub readonly pieces: List<Piece>,
   pub readonly cuts: List<Cut>,
 }
-  claim @pieces.size == 2 * @cuts.size + 1 and @pieces[0].size == @sheet
+  claim @pieces.size == 2 * @cuts.size + 1 and @pieces[0].size == @steel
 
   // Each cut is of a piece that exists by then, and that nothing else uses.
   claim every n, cut in @cuts {
@@ -46,7 +46,7 @@ pub type Layout {
   }
 
   // No steel is lost or made up.
-  claim @pieces.sum(piece => final_area(piece)) == @sheet.length * @sheet.width
+  claim @pieces.sum(piece => final_area(piece)) == @steel.length * @steel.width
 
 spec fn is_cut_across(whole: Rect, side: Side, a: Rect, b: Rect, blade: Int) -> Bool {
   match side {
@@ -70,8 +70,8 @@ pub spec fn plate_area(piece: Piece) -> Int {
 
 pub type Refusal = no_such_piece | impossible_cut
 
-pub fn Layout.new(shear: Shear, sheet: Rect) -> Layout {
-  Layout { shear, sheet, pieces: [Piece { size: sheet }], cuts: [] }
+pub fn Layout.new(shear: Shear, steel: Rect) -> Layout {
+  Layout { shear, steel, pieces: [Piece { size: steel }], cuts: [] }
 }
 
 fn Layout.unused_size(self, piece: Size) -> Rect {
@@ -141,7 +141,7 @@ pub fn Layout.has_idle_cut(self) -> Bool {
 // Returns the area of the plates, and then that of the leftovers.
 pub fn Layout.areas(self) -> (Int, Int) {
   claim result.0 == @pieces.sum(piece => plate_area(piece))
-  claim result.0 + result.1 == @sheet.length * @sheet.width
+  claim result.0 + result.1 == @steel.length * @steel.width
 
   var plates = 0, leftovers = 0
   for at, piece in @pieces {

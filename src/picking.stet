@@ -49,7 +49,7 @@ fn Pick.best_pile(edit self, edit open: List<Size>, sample: Size, edit rng: rand
       continue
     }
 
-    rate = pattern.worth / F64(pattern.sheet.area())
+    rate = pattern.worth / F64(pattern.steel.area())
     if rate > best_rate {
       best = at
       best_rate = rate
@@ -95,7 +95,7 @@ fn Pick.merit(self, values: [Int]) -> (i128, i128, Int, Int) {
   var value: i128 = 0, area: i128 = 0, largest_leftover = 0, moves = 0
   for run in @picked {
     for (n, plates) in run.pattern.made { value += i128(run.copies) * plates * values[n] }
-    area += i128(run.copies) * run.pattern.sheet.area()
+    area += i128(run.copies) * run.pattern.steel.area()
     largest_leftover = max(largest_leftover, run.pattern.largest_leftover)
     moves += run.pattern.move_count()
   }

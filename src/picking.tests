@@ -6,7 +6,7 @@ import ./shop { Mm }
 fn outcome(job: Job, offcuts: Rack) -> (List<Text>, List<Int>) {
   piles = offcuts.piles()
   pick = search(job, piles, plate => plate.area())
-  (pick.runs().map(run => "{run.copies} of {run.layout.sheet}").sorted(), pick.plates_left())
+  (pick.runs().map(run => "{run.copies} of {run.layout.steel}").sorted(), pick.plates_left())
 }
 
 test "offcuts that fit well are used before a large one" {

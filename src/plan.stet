@@ -22,14 +22,14 @@ fn Run.new_sheets(self) -> Int {
 }
 
 spec fn Run.offcut_area(self) -> Int {
-  if @source is :offcut { @copies * (@layout.sheet.length * @layout.sheet.width) } else { 0 }
+  if @source is :offcut { @copies * (@layout.steel.length * @layout.steel.width) } else { 0 }
 }
 
 pub type Plan { pub readonly job: Job, pub readonly runs: List<Run> }
   claim every run in @runs {
     run.layout.shear == @job.shear and match run.source {
-      :sheet => run.layout.sheet == @job.sheet
-      :offcut => run.layout.sheet.length >= run.layout.sheet.width
+      :sheet => run.layout.steel == @job.sheet
+      :offcut => run.layout.steel.length >= run.layout.steel.width
     }
   }
 
@@ -64,8 +64,8 @@ spec fn is_same_shape(a: Rect, b: Rect) -> Bool {
 }
 
 fn is_for_shop(run: Run, job: Job) -> Bool {
-  steel = if run.source is :sheet { job.sheet } else { run.layout.sheet.longer_side_first() }
-  run.layout.sheet == steel and run.layout.shear == job.shear
+  steel = if run.source is :sheet { job.sheet } else { run.layout.steel.longer_side_first() }
+  run.layout.steel == steel and run.layout.shear == job.shear
 }
 
 fn is_right_size(piece: Piece, exercises: [Exercise]) -> Bool {
@@ -78,7 +78,7 @@ fn plates_made(runs: [Run], exercise: Size) -> Int {
   runs.sum(run => run.copies * run.layout.pieces.count(piece => piece.fate == :plate(exercise)))
 }
 
-pub type WrongPlan = wrong_shop | wrong_size | wrong_count | blank_sheet | idle_cut
+pub type WrongPlan = wrong_shop | wrong_size | wrong_count | no_plate | idle_cut
 
 pub fn Plan.checked(job: Job, take runs: List<Run>) -> Plan {
   claim if succeeds { result.job == job }
@@ -95,7 +95,7 @@ pub fn Plan.checked(job: Job, take runs: List<Run>) -> Plan {
   }
 
   if not runs.all(run => run.layout.pieces.any(piece => piece.fate is :plate(_))) {
-    fail WrongPlan.blank_sheet
+    fail WrongPlan.no_plate
   }
 
   if runs.any(run => run.layout.has_idle_cut()) { fail WrongPlan.idle_cut }
@@ -112,7 +112,7 @@ pub spec fn Plan.offcut_area_used(self) -> Int { @runs.sum(run => run.offcut_are
 pub fn Plan.sheet_count(self) -> Int { @runs.sum(run => run.new_sheets()) }
 
 spec fn Run.pieces_used(self, thickness: Thickness, offcut: Offcut) -> Int {
-  is_used = @source == :offcut and thickness == offcut.thickness and @layout.sheet == offcut.size
+  is_used = @source == :offcut and thickness == offcut.thickness and @layout.steel == offcut.size
   if is_used { @copies } else { 0 }
 }
 
@@ -130,7 +130,7 @@ pub fn Plan.take_offcuts(self, edit rack: Rack) {
 
   thickness = @job.batch.thickness
   for run in @runs {
-    if run.source is :offcut { rack.remove(Offcut(thickness, run.layout.sheet), run.copies) }
+    if run.source is :offcut { rack.remove(Offcut(thickness, run.layout.steel), run.copies) }
   }
 }
 
@@ -154,7 +154,7 @@ pub fn Plan.areas(self) -> Areas {
     (in_plates, in_leftovers) = run.layout.areas()
     plates += i128(run.copies) * in_plates
     leftovers += i128(run.copies) * in_leftovers
-    if run.source is :offcut { offcuts += i128(run.copies) * run.layout.sheet.area() }
+    if run.source is :offcut { offcuts += i128(run.copies) * run.layout.steel.area() }
   }
 
   Areas { plates, leftovers, sheets: i128(@sheet_count()) * @job.sheet.area(), offcuts }

@@ -9,7 +9,7 @@ fn recut(whole: Layout, take is_needed: List<Bool>) -> Layout {
     is_needed[cut.piece] = is_needed[2 * n + 1] or is_needed[2 * n + 2]
   }
 
-  var trimmed = Layout.new(whole.shear, whole.sheet)
+  var trimmed = Layout.new(whole.shear, whole.steel)
   var new_position = List.filled(whole.pieces.size, Size(0))
   for n, cut in whole.cuts {
     if not is_needed[cut.piece] { continue }

@@ -13,7 +13,7 @@ spec fn area_for(pieces: [Piece], exercises: [Exercise], n: Int) -> Int {
   area_of_one(exercises, n) * pieces.count(piece => piece.fate is :plate(owner) and owner == n)
 }
 
-// A sheet's plates can be added up piece by piece, or exercise by exercise.
+// A layout's plates can be added up piece by piece, or exercise by exercise.
 proof fn plates_by_exercise(pieces: [Piece], exercises: [Exercise]) {
   require every piece in pieces {
     if piece.fate is :plate(n) {
