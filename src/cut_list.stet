@@ -2,6 +2,7 @@
 import unicode
 import ./gauge_order
 import ./keep { Keep }
+import ./layout { cut_that_made, dropped_by, held_by, whole_steel }
 import ./plan { Plan, Run, Source }
 import ./shop { thickness_text }
 import ./week { Exercise }
@@ -9,8 +10,8 @@ import ./week { Exercise }
 // Cut 7 makes 7a, which drops, and 7b, which is held. `numbers` has the number that each of the
 // layout's cuts is listed under.
 fn label(source: Source, piece: Size, numbers: [Int]) -> Text {
-  if piece == 0 { return source.name }
-  "{numbers[(piece - 1) / 2]}{if piece % 2 == 1 { "a" } else { "b" }}"
+  cut = cut_that_made(piece) else return source.name
+  "{numbers[cut]}{if piece == dropped_by(cut) { "a" } else { "b" }}"
 }
 
 fn describe(run: Run, piece: Size, numbers: [Int], exercises: [Exercise], keep: Keep?) -> Text {
@@ -26,7 +27,8 @@ fn describe(run: Run, piece: Size, numbers: [Int], exercises: [Exercise], keep: 
 fn cuts_text(run: Run, exercises: [Exercise], keep: Keep?, by_gauge: Bool) -> Text {
   layout = run.layout
   if layout.cuts.is_empty() {
-    return unicode.format_table([["No cuts: {describe(run, 0, [], exercises, keep)}"]], [])
+    plate = describe(run, whole_steel, [], exercises, keep)
+    return unicode.format_table([["No cuts: {plate}"]], [])
   }
 
   count = layout.cuts.size
@@ -41,9 +43,9 @@ fn cuts_text(run: Run, exercises: [Exercise], keep: Keep?, by_gauge: Bool) -> Te
       "{numbers[n]}",
       "{label(run.source, cut.piece, numbers)} {layout.pieces[cut.piece].size}",
       "{layout.gauge(n)}",
-      "{layout.pieces[2 * n + 1].size.along(cut.side.other())}",
-      describe(run, 2 * n + 1, numbers, exercises, keep),
-      describe(run, 2 * n + 2, numbers, exercises, keep),
+      "{layout.across(n)}",
+      describe(run, dropped_by(n), numbers, exercises, keep),
+      describe(run, held_by(n), numbers, exercises, keep),
     ])
   }
 

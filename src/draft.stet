@@ -1,7 +1,7 @@
 // The search within one sheet or offcut. A Draft tracks only the free pieces, so that it's cheap to
 // make thousands. The best is kept as a Pattern, which can be replayed as a Layout.
 import random
-import ./layout { Layout }
+import ./layout { Layout, whole_steel }
 import ./shop { Count, Mm, Rect, Shear, Side }
 import ./strip { Strip }
 
@@ -184,7 +184,7 @@ pub fn Pattern.repeat(self, edit demands: [Demand], most: Int = Int.max_value())
 
 // Fails only if the search has proposed a cut that can't be made.
 pub fn Pattern.layout(self) -> Layout {
-  var layout = Layout.new(@shear, @steel), free: List<Size> = [0]
+  var layout = Layout.new(@shear, @steel), free: List<Size> = [whole_steel]
   for move in @moves {
     piece = free.pop() else panic("a move is made for a free piece")
     match move {

@@ -1,7 +1,7 @@
 // Puts a layout's cuts in an order that seldom moves the back gauge.
 part proofs/gauge_order
 
-import ./layout { Layout }
+import ./layout { Layout, cut_that_made, dropped_by, held_by, is_made, whole_steel }
 
 // The cuts whose pieces have been made. One that's longer than the setting is set aside until the
 // gauge has to move, so that it doesn't come to the top of the heap.
@@ -55,10 +55,9 @@ fn Ready.take_next(edit self, layout: Layout) -> Size? {
   next
 }
 
-// Whether the piece that `cut` divides is the steel, or comes from one of the cuts that are `done`.
+// Whether the piece that `cut` divides is there, once the cuts that are `done` have been made.
 spec fn has_its_piece(layout: Layout, cut: Int, done: [Size]) -> Bool {
-  piece = layout.cuts[cut].piece
-  piece == 0 or any maker in done { piece == 2 * maker + 1 or piece == 2 * maker + 2 }
+  is_made(layout.cuts[cut].piece, done)
 }
 
 // Returns positions in `layout.cuts`.
@@ -72,7 +71,7 @@ pub fn of(layout: Layout) -> List<Size> {
   claim every at, cut in result { has_its_piece(layout, cut, result[..at]) }
 
   var order = List<Size>(), ready = Ready {}
-  ready.add_piece(layout, 0)
+  ready.add_piece(layout, whole_steel)
   loop {
     invariant every cut: Size {
       order.count_of(cut) + ready.count(cut) == times_due(layout, cut, order)
@@ -81,8 +80,8 @@ pub fn of(layout: Layout) -> List<Size> {
     next = ready.take_next(layout) else break
     proof one_more_cut(layout, order, next)
     order.push(next)
-    ready.add_piece(layout, 2 * next + 1)
-    ready.add_piece(layout, 2 * next + 2)
+    ready.add_piece(layout, dropped_by(next))
+    ready.add_piece(layout, held_by(next))
   }
 
   proof none_is_left(layout, order, layout.cuts.size)

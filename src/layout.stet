@@ -10,7 +10,24 @@ pub data Piece { size: Rect, fate: Fate = :leftover }
 // Divides `side` of the piece at position `piece`.
 pub data Cut { piece: Size, side: Side }
 
-// Piece 0 is the steel. Cut n makes piece 2n + 1, which drops, and piece 2n + 2, which is held.
+// Where a Layout keeps its pieces. The first is the steel, and each cut adds the part that drops
+// and then the part that's held. Other code asks here, but the claims spell the numbers out.
+pub const whole_steel: Size = 0
+
+pub fn dropped_by(cut: Size) -> Size { 2 * cut + 1 }
+
+pub fn held_by(cut: Size) -> Size { 2 * cut + 2 }
+
+// Returns none for the steel itself.
+pub fn cut_that_made(piece: Size) -> Size? {
+  if piece == whole_steel { none } else { (piece - 1) / 2 }
+}
+
+// Whether the piece is the steel, or comes from one of the cuts that are `done`.
+pub spec fn is_made(piece: Int, done: [Size]) -> Bool {
+  piece == 0 or any cut in done { piece == 2 * cut + 1 or piece == 2 * cut + 2 }
+}
+
 pub type Layout {
   pub readonly shear: Shear,
   pub readonly steel: Rect,  // the size of the sheet or offcut
@@ -88,12 +105,12 @@ pub fn Layout.cut(edit self, piece: Size, side: Side, at: Mm) -> (Size, Size) {
 
   // The measured part goes against the back gauge and drops, unless the rest is too small to hold.
   holds_rest = @shear.can_hold(rest)
-  dropped = @pieces.size
-  @pieces[piece].fate = :divided(@cuts.size)
+  n = @cuts.size
+  @pieces[piece].fate = :divided(n)
   @pieces.push(Piece { size: if holds_rest { part } else { rest } })
   @pieces.push(Piece { size: if holds_rest { rest } else { part } })
   @cuts.push(Cut { piece, side })
-  if holds_rest { (dropped, dropped + 1) } else { (dropped + 1, dropped) }
+  if holds_rest { (dropped_by(n), held_by(n)) } else { (held_by(n), dropped_by(n)) }
 }
 
 // Like `cut`, but a piece that already measures `at` is taken whole, and leaves no rest.
@@ -109,7 +126,12 @@ pub fn Layout.keep_as_plate(edit self, piece: Size, exercise: Size) {
 }
 
 // The back gauge's setting for a cut, which is the size of the part that drops.
-pub fn Layout.gauge(self, cut: Size) -> Mm { @pieces[2 * cut + 1].size.along(@cuts[cut].side) }
+pub fn Layout.gauge(self, cut: Size) -> Mm { @pieces[dropped_by(cut)].size.along(@cuts[cut].side) }
+
+// How long a cut is.
+pub fn Layout.across(self, cut: Size) -> Mm {
+  @pieces[dropped_by(cut)].size.along(@cuts[cut].side.other())
+}
 
 // Whether the piece is a plate, or is cut into parts of which at least one gives a plate.
 pub spec fn Layout.gives_plate(self, piece: Size) -> Bool {
@@ -132,7 +154,9 @@ pub fn Layout.has_idle_cut(self) -> Bool {
     // A piece's parts are cut after it, so going backwards finds them settled.
     invariant every later in n..@cuts.size { @gives_plate(@cuts[later].piece) }
 
-    if @pieces[2 * n + 1].fate is :leftover and @pieces[2 * n + 2].fate is :leftover { return true }
+    if @pieces[dropped_by(n)].fate is :leftover and @pieces[held_by(n)].fate is :leftover {
+      return true
+    }
   }
 
   false

@@ -42,3 +42,11 @@ test "a piece is used only once, and only after it's made" {
   expect layout.cut(piece, :length, 50) fails :no_such_piece
   expect layout.keep_as_plate(piece, 1) fails :no_such_piece
 }
+
+test "a cut's two parts are found from it, and lead back to it" {
+  var layout = whole_sheet()
+  (_, rest) = layout.cut(whole_steel, :length, 1200)
+  expect layout.cut(rest, :width, 300) == (dropped_by(1), held_by(1))
+  expect layout.gauge(1) == 300 and layout.across(1) == 800
+  expect cut_that_made(each(dropped_by(1), held_by(1))) == 1 and cut_that_made(whole_steel) is none
+}

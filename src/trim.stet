@@ -1,22 +1,21 @@
 // Takes the cuts that aren't needed out of layouts, and leaves the others as they are.
-import ./layout { Layout }
+import ./layout { Layout, dropped_by, held_by, whole_steel }
 import ./plan { Plan, Run }
 import ./shop { Count }
 
 // Makes just those of the layout's cuts that lead to a plate for which `is_needed` is set.
 fn recut(whole: Layout, take is_needed: List<Bool>) -> Layout {
   for n, cut in reverse whole.cuts {
-    is_needed[cut.piece] = is_needed[2 * n + 1] or is_needed[2 * n + 2]
+    is_needed[cut.piece] = is_needed[dropped_by(n)] or is_needed[held_by(n)]
   }
 
   var trimmed = Layout.new(whole.shear, whole.steel)
-  var new_position = List.filled(whole.pieces.size, Size(0))
+  var new_position = List.filled(whole.pieces.size, whole_steel)
   for n, cut in whole.cuts {
     if not is_needed[cut.piece] { continue }
-    gauge = whole.pieces[2 * n + 1].size.along(cut.side)
-    (dropped, held) = trimmed.cut(new_position[cut.piece], cut.side, gauge)
-    new_position[2 * n + 1] = dropped
-    new_position[2 * n + 2] = held
+    (dropped, held) = trimmed.cut(new_position[cut.piece], cut.side, whole.gauge(n))
+    new_position[dropped_by(n)] = dropped
+    new_position[held_by(n)] = held
   }
 
   for at, piece in whole.pieces {

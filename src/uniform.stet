@@ -1,5 +1,5 @@
 // The old module's plan of uniform strips, which is held to the same rules as any other.
-import ./layout { Layout, Refusal }
+import ./layout { Layout, Refusal, whole_steel }
 import ./legacy { Legacy, Order, Unfit }
 import ./plan { Job, Plan, Run }
 
@@ -37,7 +37,7 @@ pub fn lay_out(job: Job) -> Plan {
   for at, sheet in sheets {
     invariant runs.sum(run => Int(run.copies)) == sheets[..at].sum(alike => Int(alike.copies))
 
-    var layout = Layout.new(job.shear, job.sheet), room: Size? = 0
+    var layout = Layout.new(job.shear, job.sheet), room: Size? = whole_steel
     for strip in sheet.strips {
       (_, rest) = strip.cut_from(edit layout, room else fail Refusal.no_such_piece, :length)
       room = rest

@@ -12,8 +12,8 @@ proof fn one_more_cut(layout: Layout, done: [Size], next: Size) {
   claim every cut: Size {
     times_due(layout, cut, done + [next])
       == times_due(layout, cut, done)
-        + (if layout.pieces[2 * next + 1].fate == :divided(cut) { 1 } else { 0 })
-        + (if layout.pieces[2 * next + 2].fate == :divided(cut) { 1 } else { 0 })
+        + (if layout.pieces[dropped_by(next)].fate == :divided(cut) { 1 } else { 0 })
+        + (if layout.pieces[held_by(next)].fate == :divided(cut) { 1 } else { 0 })
   }
 }
 
@@ -28,7 +28,6 @@ proof fn none_is_left(layout: Layout, order: [Size], count: Size) {
 
   if count > 0 {
     none_is_left(layout, order, count - 1)
-    piece = layout.cuts[count - 1].piece
-    prove piece == 0 or order.has((piece - 1) / 2)
+    prove if cut_that_made(layout.cuts[count - 1].piece) is some(maker) { order.has(maker) }
   }
 }
