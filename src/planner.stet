@@ -5,6 +5,7 @@ import ./legacy { Unfit }
 import ./nested
 import ./plan { Job, Plan, WrongPlan }
 import ./rack { Rack }
+import ./rack_rules
 import ./reuse
 import ./shop { Rect, Shear, Thickness }
 import ./stock { Stock }
@@ -141,8 +142,8 @@ pub fn plan_week(exercises: [Exercise], sheets: Stock, shear: Shear) -> List<Com
 pub spec fn is_replanned(plans: Comparison, alone: Comparison, rack: Rack) -> Bool {
   plans.before == alone.before
     and plans.now.sheets_used() <= alone.now.sheets_used()
-    and reuse.is_within(plans.now, rack)
-    and reuse.uses_rack_first(plans.now, rack)
+    and rack_rules.is_within(plans.now, rack)
+    and rack_rules.uses_rack_first(plans.now, rack)
     and if rack.pieces.is_empty() { plans.now == alone.now }
 }
 
