@@ -4,5 +4,6 @@ stet 55 sha384:26ddffcae810c9e652173bd82c143449b901fbec22662ef3d37be99e9c436ea6b
 limits src/main.stet
   may read args, /dev/stdin, /dev/stdout
   may edit $--next-rack
+  only src/trim, src/uniform may use src/plan.Plan.checked
 
 foreign src/legacy sandboxed

@@ -91,7 +91,7 @@ fn search(job: Job, wanted: [Int], effort: Size) -> List<Sheets> {
 
 // Lays out `wanted` plates of each exercise on new sheets. Takes a plan, and not just its job, as
 // evidence that every plate can be cut.
-pub fn sheets_for(plan: Plan, wanted: [Int], effort: Size) -> List<Run> {
+pub fn propose_sheets(plan: Plan, wanted: [Int], effort: Size) -> List<Run> {
   search(plan.job, wanted, effort).map(sheets => {
     Run { layout: sheets.pattern.layout(), copies: sheets.copies }
   })
@@ -102,7 +102,7 @@ pub fn lay_out(before: Plan, effort: Size = full_effort) -> Plan uses nothing {
   claim result.job == before.job
 
   wanted = before.job.batch.exercises.map(exercise => Int(exercise.plates))
-  Plan.checked(before.job, trim.without_idle_cuts(sheets_for(before, wanted, effort))) catch e {
+  trim.into_plan(before.job, propose_sheets(before, wanted, effort)) catch e {
     panic("the search broke a rule: {e}")
   }
 }

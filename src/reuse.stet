@@ -11,44 +11,51 @@ import ./trim
 // The search for the plates that are left gets less effort than a whole job's, since it's extra.
 const sheets_effort = 50_000_000
 
-fn area_from_offcuts(plan: Plan) -> i128 {
-  plan.runs.sum(run => if run.source is :offcut {
-    i128(run.copies) * run.layout.areas().0
-  } else {
-    0
-  })
+// Merits are compared field by field, and more is better.
+data Merit {
+  minus_sheets: Int = 0,
+  plate_area_from_offcuts: i128 = 0,
+  minus_offcut_area: i128 = 0,
+  largest_leftover: Int = 0,
 }
 
-// The largest leftover is measured as the searches left it, so that dropping idle cuts doesn't
-// change which plan is chosen.
-type Proposal { plan: Plan, largest_leftover: Int }
+Merit is Ordered
 
-fn propose(job: Job, take runs: List<Run>) -> Proposal {
-  var largest_leftover = 0
-  for run in runs {
-    for piece in run.layout.pieces {
-      if piece.fate is :leftover { largest_leftover = max(largest_leftover, piece.size.area()) }
+fn merit(runs: [Run]) -> Merit {
+  var total = Merit {}
+  for Run { layout, copies, source } in runs {
+    match source {
+      :sheet => total.minus_sheets -= copies
+      :offcut => {
+        total.plate_area_from_offcuts += i128(copies) * layout.areas().0
+        total.minus_offcut_area -= i128(copies) * layout.steel.area()
+      }
+    }
+
+    for piece in layout.pieces {
+      if piece.fate is :leftover {
+        total.largest_leftover = max(total.largest_leftover, piece.size.area())
+      }
     }
   }
 
-  Proposal { plan: Plan.checked(job, trim.without_idle_cuts(runs)), largest_leftover }
+  total
 }
 
-// Fewer new sheets come first, then more plate area from offcuts, then less area of offcuts, and
-// then the largest leftover.
-fn Proposal.merit(self) -> (Int, i128, i128, Int) {
-  (-@plan.sheet_count(), area_from_offcuts(@plan), -@plan.areas().offcuts, @largest_leftover)
+fn better_of(take first: List<Run>, take second: List<Run>) -> List<Run> {
+  if merit(second) > merit(first) { second } else { first }
 }
 
 // Adds new sheets for the plates that the pick leaves. They come from a new search, unless it's
 // better to cut `alone`'s sheets without the other plates.
-fn complete(alone: Plan, pick: Pick) -> Proposal {
-  claim if succeeds { result.plan.job == alone.job }
-
+fn complete(alone: Plan, pick: Pick) -> List<Run> {
   left = pick.plates_left()
-  searched = propose(alone.job, pick.runs() + nested.sheets_for(alone, left, sheets_effort))
-  trimmed = propose(alone.job, pick.runs() + trim.sheets_for(alone, left))
-  if trimmed.merit() > searched.merit() { trimmed } else { searched }
+  searched = pick.runs() + nested.propose_sheets(alone, left, sheets_effort)
+  better_of(searched, pick.runs() + trim.down_to(alone, left))
+}
+
+fn area_left_over_from_sheets(runs: [Run]) -> i128 {
+  runs.sum(run => if run.source is :sheet { i128(run.copies) * run.layout.areas().1 } else { 0 })
 }
 
 // The steel that each of these plates takes, when a sheet is cut into a grid of them.
@@ -69,15 +76,16 @@ fn search(take alone: Plan, piles: [Pile]) -> Plan {
   job = alone.job
   by_area = picking.search(job, piles, plate => plate.area())
   if by_area.is_empty() { return alone }
-  first = complete(alone, by_area)
-  areas = first.plan.areas()
-  wasted = areas.sheets - (areas.plates - area_from_offcuts(first.plan))
-  if wasted < job.sheet.area() { return first.plan }
+  var best = complete(alone, by_area)
 
-  // The new sheets waste at least a sheet between them. Offcuts may save one by giving the plates
-  // that pack badly, even if those come to less area.
-  second = complete(alone, picking.search(job, piles, plate => share_of(job.sheet, plate)))
-  if second.merit() > first.merit() { second.plan } else { first.plan }
+  // If the new sheets waste a sheet between them, offcuts may save it by giving the plates that
+  // pack badly, even if those come to less area.
+  if area_left_over_from_sheets(best) >= job.sheet.area() {
+    by_share = picking.search(job, piles, plate => share_of(job.sheet, plate))
+    best = better_of(best, complete(alone, by_share))
+  }
+
+  trim.into_plan(job, best)
 }
 
 // `alone` is the plan that would be cut if there were no rack.

@@ -1,6 +1,6 @@
 // Takes the cuts that aren't needed out of layouts, and leaves the others as they are.
 import ./layout { Layout, dropped_by, held_by, whole_steel }
-import ./plan { Plan, Run }
+import ./plan { Job, Plan, Run }
 import ./shop { Count }
 
 // Makes just those of the layout's cuts that lead to a plate for which `is_needed` is set.
@@ -28,7 +28,7 @@ fn recut(whole: Layout, take is_needed: List<Bool>) -> Layout {
 }
 
 // A search may divide a piece and then use neither part. This leaves each such piece whole.
-pub fn without_idle_cuts(take runs: List<Run>) -> List<Run> {
+fn without_idle_cuts(take runs: List<Run>) -> List<Run> {
   for edit run in runs {
     if run.layout.has_idle_cut() {
       run.layout = recut(run.layout, run.layout.pieces.map(piece => piece.fate is :plate(_)))
@@ -36,6 +36,13 @@ pub fn without_idle_cuts(take runs: List<Run>) -> List<Run> {
   }
 
   runs
+}
+
+// How the runs that a search has chosen become a Plan. package.stet allows it no other way.
+pub fn into_plan(job: Job, take chosen: List<Run>) -> Plan {
+  claim if succeeds { result.job == job }
+
+  Plan.checked(job, without_idle_cuts(chosen))
 }
 
 // Cuts up to `most` sheets alike, for those of the layout's plates that are still wanted, and takes
@@ -57,7 +64,7 @@ fn next_run(whole: Layout, most: Count, edit wanted: [Int]) -> Run? {
 // Returns the plan's sheets with only `wanted` plates of each exercise. The first are the ones that
 // stay, so that the last sheets are the ones that are saved. That can never take more sheets,
 // whereas a new search for fewer plates might.
-pub fn sheets_for(plan: Plan, take wanted: List<Int>) -> List<Run> {
+pub fn down_to(plan: Plan, take wanted: List<Int>) -> List<Run> {
   var trimmed = List<Run>()
   for run in plan.runs {
     var sheets_left = Int(run.copies)
