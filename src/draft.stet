@@ -136,8 +136,14 @@ fn Draft.random_move(self, edit rng: random.Rng) -> Move? {
   if @shear.can_cut(piece, side, at) { :divide(side, at) } else { none }
 }
 
-// A large leftover is worth keeping for another week, and fewer moves mean fewer cuts.
-fn Draft.merit(self) -> (F64, Int, Int) { (@worth, @largest_leftover, -@moves.size) }
+// Merits are compared field by field, and more is better. A large leftover is worth keeping for
+// another week, and fewer moves mean fewer cuts.
+data Merit { worth: F64, largest_leftover: Int, minus_moves: Int }
+Merit is Ordered
+
+fn Draft.merit(self) -> Merit {
+  Merit { worth: @worth, largest_leftover: @largest_leftover, minus_moves: -@moves.size }
+}
 
 // Fills the steel, and then tries to do better: each try keeps the best draft's first moves, makes
 // one at random, and finishes from there. The tries move from the first cut to the last.

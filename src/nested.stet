@@ -48,10 +48,15 @@ fn first_demands(job: Job, wanted: [Int]) -> List<Demand> {
   })
 }
 
-// Fewer sheets come first, and then the largest leftover.
-fn merit(filled: [Sheets]) -> (Int, Int) {
-  largest_leftover = filled.map(sheets => sheets.pattern.largest_leftover).max() else 0
-  (-filled.sum(sheets => Int(sheets.copies)), largest_leftover)
+// Merits are compared field by field, and more is better.
+data Merit { minus_sheets: Int, largest_leftover: Int }
+Merit is Ordered
+
+fn merit(filled: [Sheets]) -> Merit {
+  Merit {
+    minus_sheets: -filled.sum(sheets => Int(sheets.copies)),
+    largest_leftover: filled.map(sheets => sheets.pattern.largest_leftover).max() else 0,
+  }
 }
 
 // Raises the price of plates that ended up on wasteful sheets, so that the next round places them

@@ -89,9 +89,11 @@ fn Pick.put_back(edit self, edit rng: random.Rng) {
   }
 }
 
-// The most value in plates comes first, then the least area of offcuts, then the largest leftover,
-// and then the shortest list of cuts.
-fn Pick.merit(self, values: [Int]) -> (i128, i128, Int, Int) {
+// Merits are compared field by field, and more is better. Fewer moves mean fewer cuts.
+data Merit { plate_value: i128, minus_offcut_area: i128, largest_leftover: Int, minus_moves: Int }
+Merit is Ordered
+
+fn Pick.merit(self, values: [Int]) -> Merit {
   var value: i128 = 0, area: i128 = 0, largest_leftover = 0, moves = 0
   for run in @picked {
     for (n, plates) in run.pattern.made { value += i128(run.copies) * plates * values[n] }
@@ -100,7 +102,7 @@ fn Pick.merit(self, values: [Int]) -> (i128, i128, Int, Int) {
     moves += run.pattern.move_count()
   }
 
-  (value, -area, largest_leftover, -moves)
+  Merit { plate_value: value, minus_offcut_area: -area, largest_leftover, minus_moves: -moves }
 }
 
 // Puts a few offcuts back and picks again, at prices that are partly random so that other plates

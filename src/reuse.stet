@@ -11,7 +11,8 @@ import ./trim
 // The search for the plates that are left gets less effort than a whole job's, since it's extra.
 const sheets_effort = 50_000_000
 
-// Merits are compared field by field, and more is better.
+// Merits are compared field by field, and more is better. They're taken before idle cuts are
+// dropped, so that dropping one doesn't change which runs are chosen.
 data Merit {
   minus_sheets: Int = 0,
   plate_area_from_offcuts: i128 = 0,
