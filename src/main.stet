@@ -8,8 +8,10 @@ import cli
 import io
 import system
 import ./cut_list
+import ./failure { Failure }
 import ./keep { Keep }
 import ./next_rack
+import ./next_rack_file { NextRackFile }
 import ./planner { Problem }
 import ./rack { Rack }
 import ./shop { Mm, Shear, thickness_text }
@@ -40,16 +42,6 @@ Options is cli.Cli {
   by_gauge as "--by-gauge"
 }
 
-table Cause       | exit_code: u8 {
-  bad_input       | 1
-  unreadable      | 2
-  would_overwrite | 2
-  output_lost     | 3
-  old_module      | 4
-}
-
-type Failure { cause: Cause, message: Text }
-
 // Reads standard input if there's no file.
 fn read_text(file: cli.File?) -> Text {
   bytes = io.reader_or_stdin(file?.path()).read_all() catch e {
@@ -71,107 +63,6 @@ fn read_rack(file: cli.File?) -> Rack {
   rack.read(text) catch e { fail Failure { cause: :bad_input, message: "rack: {e}" } }
 }
 
-// Looks at standard input if there's no file. Stdin doesn't describe a file that's also open for
-// writing, or partly read, so that's looked up by name.
-fn stat_of(input: cli.File?) -> io.Stat? {
-  if input is some(file) { return io.stat(file.path()) }
-  if Stdin.stat_file() is :ok(redirected) { redirected } else { io.stat("/dev/stdin") }
-}
-
-fn would_overwrite(what: Str) -> Failure {
-  message = "--next-rack would overwrite {what}. Give --next-rack a new name"
-  Failure { cause: :would_overwrite, message }
-}
-
-fn protect(name: Str, replaced: io.Stat, look_up: fn() -> io.Stat? fails io.Error) {
-  found = look_up() catch e { fail Failure { cause: :unreadable, message: "{name}: {e}" } }
-  if found is some(file) and file.is_same_file(replaced) { fail would_overwrite(name) }
-}
-
-// The week and the rack are left alone, so that a corrected week can be planned from the same rack.
-// Any other file with something in it is too, unless it could be the next rack from a first try.
-fn check_replaceable(next: cli.File, options: Options) {
-  replaced = (io.stat(next.path()) catch e { fail not_saved("{e}") }) else return
-  if options.rack is not none { protect("the rack", replaced, () => stat_of(options.rack)) }
-  protect("the week", replaced, () => stat_of(options.file))
-  if replaced.kind != :file { return }
-
-  protect("the list of cuts", replaced, () => io.stat("/dev/stdout"))
-  if replaced.size == 0 { return }
-  if options.rack is none {
-    fail would_overwrite("a file that isn't empty, and there's no --rack")
-  }
-
-  // A week can have a rack's columns too, and one that's piped in isn't known by its name.
-  contents = io.read(next.path()) catch e { fail would_overwrite("a file that it can't read: {e}") }
-  if not rack.has_header(contents) or week.has_header(contents) {
-    fail would_overwrite("a file that isn't a rack")
-  }
-}
-
-// How to recognize the rack that was read, when the name given to --rack may not lead to it. A file
-// may have been renamed since, and a pipe doesn't say which file it was filled from.
-type Origin = file(io.Stat) | pipe(Rack)
-
-fn origin_of(file: cli.File?, offcuts: Rack) -> Origin? {
-  if file is none { return none }
-  found = stat_of(file) catch e { fail Failure { cause: :unreadable, message: "rack: {e}" } }
-  if found is some(stat) and stat.kind == :file { :file(stat) } else { :pipe(offcuts) }
-}
-
-fn protect_origin(next: cli.File, origin: Origin) {
-  match origin {
-    :file(read) => {
-      replaced = (io.stat(next.path()) catch e { fail not_saved("{e}") }) else return
-      if replaced.is_same_file(read) { fail would_overwrite("the rack") }
-    }
-    :pipe(offcuts) => {
-      contents = (contents_of(next.path()) catch e { fail not_saved("{e}") }) else return
-      if (rack.read(contents.utf8_lossy()) catch _ { return }) == offcuts {
-        fail would_overwrite(
-          "what may be the rack that was piped in, since it has the same offcuts"
-        )
-      }
-    }
-  }
-}
-
-// Any name may lead to another file by now, since reading and printing can take any time.
-fn check_again(next: cli.File, options: Options, origin: Origin?) {
-  {
-    check_replaceable(next, options)
-    if origin is some(known) { protect_origin(next, known) }
-  } catch e {
-    fail if e.cause is :output_lost { e } else { not_saved(e.message) }
-  }
-}
-
-fn not_saved(reason: Str) -> Failure {
-  Failure { cause: :output_lost, message: "the next rack wasn't saved: {reason}" }
-}
-
-// Returns none unless it's an ordinary file.
-fn contents_of(path: Path) -> List<u8>? {
-  if io.stat(path)?.kind == :file { io.read(path) } else { none }
-}
-
-fn restore(path: Path, previous: List<u8>?) {
-  if contents_of(path) == previous { return }
-  if previous is some(bytes) { io.save(path, bytes) } else { io.remove(path) }
-}
-
-fn save_rack(file: cli.File, next: Rack) {
-  previous = contents_of(file.path()) catch e { fail not_saved("{e}") }
-  io.save(file.path(), next.csv_text()) catch e {
-    // A save can fail after it has replaced the file, as it syncs the folder.
-    restore(file.path(), previous) catch _ {
-      fail Failure { cause: :output_lost, message: "the next rack may be the old or the new: {e}" }
-    }
-
-    fail not_saved("{e}")
-  }
-}
-
 fn explain(problem: Problem, shear: Shear) -> Failure {
   match problem {
     :no_sheet(thickness) => Failure {
@@ -188,6 +79,12 @@ fn explain(problem: Problem, shear: Shear) -> Failure {
       message: "the old C module gave a wrong answer, so nothing is planned",
     }
   }
+}
+
+spec fn is_for(file: NextRackFile, options: Options) -> Bool {
+  identical(file.name, options.next_rack)
+    and identical(file.week, options.file)
+    and identical(file.rack, options.rack)
 }
 
 fn run(options: Options) {
@@ -237,31 +134,35 @@ fn run(options: Options) {
   }
 
   // It's only saved once the whole list is printed.
-  claim before save_rack(_, saved) {
+  claim before next_rack_file.write(_, saved) {
     io.with_stdout returned _ and last next_rack.after returned next and identical(saved, next)
   }
 
-  // Its file is found replaceable before anything is printed, and again afterwards.
+  // Its file passes its checks before anything is printed.
   claim before io.with_stdout(_) {
-    if options.next_rack is not none { check_replaceable returned _ }
+    (any NextRackFile.check(file) returned _ { is_for(file, options) })
+      and any NextRackFile.note_rack(file, noted) returned _ {
+        is_for(file, options) and last read_rack returned listed and identical(noted, listed)
+      }
   }
 
-  claim before save_rack(_, _) {
-    after io.with_stdout returned _ { check_replaceable returned _ }
+  // It passes them all again afterwards, with what's known by then about the rack that was read.
+  claim before next_rack_file.write(_, _) {
+    after io.with_stdout returned _ {
+      any NextRackFile.check(file) returned _ {
+        is_for(file, options) and file.knows_rack_as_read()
+      }
+    }
   }
 
-  claim if succeeds and options.keep is not none { save_rack returned _ }
-  claim never uses files except [files.read, save_rack]
+  claim if succeeds and options.keep is not none { next_rack_file.write returned _ }
+  claim never uses files except [files.read, next_rack_file.write]
 
-  if options.next_rack is some(file) { check_replaceable(file, options) }
-
+  var next_file = NextRackFile.checked(options.next_rack, week: options.file, rack: options.rack)
   shear = Shear { blade: options.blade, hold: options.hold }
   exercises = read_week(options.file)
   offcuts = read_rack(options.rack)
-  origin = origin_of(options.rack, offcuts)
-  if options.next_rack is some(file) and origin is some(piped) and piped is :pipe(_) {
-    protect_origin(file, piped)  // This couldn't be checked until the rack was read.
-  }
+  next_file.note_rack(offcuts)
 
   without_rack = planner.plan_week(exercises, options.sheets, shear) catch problem {
     fail explain(problem, shear)
@@ -278,11 +179,7 @@ fn run(options: Options) {
     fail Failure { cause: :output_lost, message: "the output is incomplete: {e}" }
   }
 
-  if options.next_rack is some(file) and options.keep is some(keep) {
-    next = next_rack.after(offcuts, comparisons, keep)
-    check_again(file, options, origin)
-    save_rack(file, next)
-  }
+  if options.keep is some(keep) { next_file.save(next_rack.after(offcuts, comparisons, keep)) }
 }
 
 fn main() -> u8 {
