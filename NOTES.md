@@ -28,6 +28,7 @@ These hold for offcuts as they do for new sheets.
   may be thinner.
 - A plate may be turned, so the rolling direction isn't kept.
 - The blade takes no steel, sheets' edges aren't trimmed, and there are as many sheets as needed.
+  There's no largest sheet.
 
 ### The old layout
 - The module in legacy/ was written from the spec's one sentence about it. It cuts its strips across
